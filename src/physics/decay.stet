@@ -1,0 +1,52 @@
+// The activity of a certified batch of material on a date.
+pub module
+
+import time { Date }
+import ./bateman
+import ./chains { Chain, Quantity }
+
+const ln_2 = 0.6931471805599453
+
+// `becquerels` is the parent's activity on the reference date.
+pub data Certificate { chain: Chain, becquerels: Quantity, reference: Date }
+
+// Returns each member's activity in becquerels, in the chain's order. `pure_on` is the date on
+// which there were no daughters yet.
+pub fn Certificate.activities(self, pure_on: Date, date: Date) -> List<F64> {
+  require pure_on <= date
+
+  activities_with(self, @chain.members().map(member => member.half_life.in_days()), pure_on, date)
+}
+
+// Whether the parent's activity is within the range of quantities on a date. Before the reference
+// date it's more than was certified, without any bound.
+pub fn Certificate.is_computable_on(self, date: Date) -> Bool {
+  parent_activity(self, @chain.parent.half_life.in_days(), date) <= chains.largest_quantity
+}
+
+fn activities_with<T: Smooth + Plain>(
+  certificate: Certificate,
+  half_lives: [T],
+  pure_on: Date,
+  date: Date,
+) -> List<T> {
+  var activities: List<T> = [parent_activity(certificate, half_lives[0], date)]
+  days = time.days_between(pure_on, date)
+  exponents = half_lives.map(half_life => exponent(half_life, days))
+  var feed = parent_activity(certificate, half_lives[0], pure_on)
+  for i, daughter in certificate.chain.daughters {
+    feed = feed * (daughter.branching / 100.0)
+    activities.push(
+      if days == 0 { T(0.0) } else { feed * bateman.last_activity(exponents[..i + 2]) }
+    )
+  }
+
+  activities
+}
+
+fn parent_activity<T: Smooth + Plain>(certificate: Certificate, half_life: T, date: Date) -> T {
+  (-exponent(half_life, time.days_between(certificate.reference, date))).exp()
+    * certificate.becquerels
+}
+
+fn exponent<T: Smooth + Plain>(half_life: T, days: Int) -> T { ln_2 * F64(days) / half_life }
