@@ -2,6 +2,7 @@
 pub module
 
 import time { Date }
+import extra/dual
 import ./bateman
 import ./chains { Chain, Quantity }
 
@@ -16,6 +17,19 @@ pub fn Certificate.activities(self, pure_on: Date, date: Date) -> List<F64> {
   require pure_on <= date
 
   activities_with(self, @chain.members().map(member => member.half_life.in_days()), pure_on, date)
+}
+
+// Returns a list for each member's half-life T, which has T × ∂A/∂T in becquerels for each member's
+// activity A.
+pub fn Certificate.slopes(self, pure_on: Date, date: Date) -> List<List<F64>> {
+  require pure_on <= date
+
+  // The variables are factors on the half-lives, which gives the derivatives their factor of T.
+  members = @chain.members()
+  dual.jacobian(factors => {
+    half_lives = List.filled_by(members.size, i => factors[i] * members[i].half_life.in_days())
+    activities_with(self, half_lives, pure_on, date)
+  }, List.filled(members.size, 1.0))
 }
 
 // Whether the parent's activity is within the range of quantities on a date. Before the reference

@@ -62,7 +62,7 @@ test "daughters can grow in from before the reference date" {
   expect certificate.is_computable_on(day(-2)) and not certificate.is_computable_on(day(-300))
 }
 
-test "the most extreme chains give finite activities" {
+test "the most extreme chains give finite activities and slopes" {
   extremes = [
     HalfLife { count: chains.smallest_quantity, unit: :microseconds },
     HalfLife { count: 1.0, unit: :days },
@@ -79,4 +79,41 @@ test "the most extreme chains give finite activities" {
 
   date = day(each(0, 1, 2_900_000))
   expect certificate.activities(day(0), date).all(activity => 0.0 <= activity <= 1.001e40)
+  expect certificate.slopes(day(0), date).all(slopes => slopes.all(slope => slope.is_finite()))
+}
+
+test "one member's slope is its activity times ln 2 for each half-life that has passed" {
+  slopes = certified(Chain { parent: nuclide(10.0) }).slopes(day(0), day(30))
+  expect is_close(slopes[0][0], 125.0 * 3.0 * (2.0).ln())
+}
+
+fn with_half_lives(days: [F64]) -> Certificate {
+  daughters = days[1..].map(count => Daughter { nuclide: nuclide(count), branching: 90.0 })
+  certified(Chain { parent: nuclide(days[0]), daughters })
+}
+
+// With so few to choose from, a chain often has equal half-lives, or nearly equal ones.
+table Pace | days: F64 {
+  fleeting | 1e-6
+  quick    | 2.0
+  steady   | 30.0
+  similar  | 30.000001
+  lasting  | 1e6
+}
+
+test "slopes agree with nudging each half-life" (paces: [Pace; 5], days: u8) {
+  half_lives = paces.map(pace => pace.days)
+  (pure_on, date) = (day(if paces[0] is :fleeting { 0 } else { -3 }), day(days))
+  activities = with_half_lives(half_lives).activities(pure_on, date)
+  for nudged, slopes in with_half_lives(half_lives).slopes(pure_on, date) {
+    var longer = copy half_lives, shorter = copy half_lives
+    longer[nudged] *= 1.0 + 1e-6
+    shorter[nudged] *= 1.0 - 1e-6
+    above = with_half_lives(longer).activities(pure_on, date)
+    below = with_half_lives(shorter).activities(pure_on, date)
+    for member, slope in slopes {
+      expect (slope - (above[member] - below[member]) / 2e-6).abs() <= 1e-6 * activities[member]
+      if member < nudged { expect slope == 0.0 }
+    }
+  }
 }
