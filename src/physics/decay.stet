@@ -50,6 +50,8 @@ fn activities_with<T: Smooth + Plain>(
   var feed = parent_activity(certificate, half_lives[0], pure_on)
   for i, daughter in certificate.chain.daughters {
     feed = feed * (daughter.branching / 100.0)
+
+    // allow(slow-guard): a chain is short.
     activities.push(
       if days == 0 { T(0.0) } else { feed * bateman.last_activity(exponents[..i + 2]) }
     )
