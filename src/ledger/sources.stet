@@ -39,9 +39,63 @@ pub type Ledger { pub readonly sources: Map<Id, Source> = Map() }
 
 pub fn Ledger.new() -> Ledger { Ledger {} }
 
+spec fn is_available(ledger: Ledger, id: Id, date: Date) -> Bool {
+  ledger.sources.get(id) is some(source) and source.fate is :held and source.since <= date
+}
+
+spec fn are_new(ledger: Ledger, parts: [Part]) -> Bool {
+  every i, part in parts {
+    not ledger.sources.has(part.id) and every j in 0..i { parts[j].id != part.id }
+  }
+}
+
+spec fn accepts(ledger: Ledger, entry: Entry) -> Bool {
+  match entry {
+    :receipt(receipt) =>
+      not ledger.sources.has(receipt.id) and receipt.certificate.is_computable_on(receipt.date)
+    :split(split) => is_available(ledger, split.id, split.date) and are_new(ledger, split.parts)
+    :disposal(disposal) => is_available(ledger, disposal.id, disposal.date)
+  }
+}
+
+// The parts divide the source's material, and take over from it with no gap and no overlap. No
+// other source appears or changes.
+spec fn was_split(before: Ledger, after: Ledger, split: Split) -> Bool {
+  whole = before.sources.get(split.id) else return false
+  after.sources.get(split.id) is some(rest)
+    and identical(rest, Source { ..whole, fate: :split(split.date) })
+    and after.sources.size == before.sources.size + split.parts.size
+    and every id, source in before.sources {
+      id == split.id or identical(after.sources.get(id), some(source))
+    }
+    and any part_shares: List<Share> {
+      shares.divides(whole.share, split.parts.map(part => part.weight), part_shares)
+        and every i, part in split.parts {
+          identical(
+            after.sources.get(part.id),
+            some(Source { receipt: whole.receipt, share: part_shares[i], since: split.date }),
+          )
+        }
+    }
+}
+
+// On each date on which the source would have been held, either it is or its parts are.
+pub proof fn split_leaves_no_gap_or_overlap(whole: Source, part: Source, on: Date, date: Date) {
+  require whole.fate is :held, whole.since <= on, part.fate is :held, part.since == on
+
+  rest = Source { ..whole, fate: :split(on) }
+  claim whole.is_held_on(date) == (rest.is_held_on(date) or part.is_held_on(date))
+  claim not (rest.is_held_on(date) and part.is_held_on(date))
+}
+
 // Fails with a Refusal if the entry doesn't fit the earlier ones.
 pub fn Ledger.apply(edit self, entry: Entry) {
+  claim succeeds == accepts(old self, entry)
   claim if fails { identical(self, old self) }
+  claim if succeeds and entry is :split(split) { was_split(old self, self, split) }
+  claim if succeeds and entry is :disposal(disposal) {
+    @sources[disposal.id].fate == :disposed(disposal.date)
+  }
 
   match entry {
     :receipt(receipt) => @receive(receipt)
@@ -64,11 +118,26 @@ fn Ledger.receive(edit self, receipt: Receipt) {
 }
 
 fn Ledger.split(edit self, split: Split) {
+  claim succeeds
+    == (is_available(old self, split.id, split.date) and are_new(old self, split.parts))
+  claim if succeeds { was_split(old self, self, split) } else { identical(self, old self) }
+
   whole = @available(split.id, split.date)
   @check_new_ids(split.parts)
   part_shares = whole.share.divide(split.parts.map(part => part.weight))
   @sources[split.id].fate = :split(split.date)
+  spec start = @sources
   for i, part in split.parts {
+    invariant @sources.size == start.size + i
+    invariant every id, source in start { identical(@sources.get(id), some(source)) }
+    invariant every j in i..split.parts.size { not @sources.has(split.parts[j].id) }
+    invariant every j in 0..i {
+      identical(
+        @sources.get(split.parts[j].id),
+        some(Source { receipt: whole.receipt, share: part_shares[j], since: split.date }),
+      )
+    }
+
     @sources[part.id] = Source { receipt: whole.receipt, share: part_shares[i], since: split.date }
   }
 }
@@ -93,8 +162,15 @@ fn Ledger.available(self, id: Id, date: Date) -> Source {
 }
 
 fn Ledger.check_new_ids(self, parts: [Part]) {
+  claim succeeds == are_new(self, parts)
+
   var seen = Set<Id>()
-  for part in parts {
+  for i, part in parts {
+    invariant are_new(self, parts[..i])
+    invariant every id: Id {
+      seen.has(id) == any j in 0..i { parts[j].id == id }
+    }
+
     if @sources.has(part.id) or not seen.add(part.id) { fail Refusal.id_in_use(part.id) }
   }
 }
