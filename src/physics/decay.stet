@@ -16,6 +16,13 @@ pub data Certificate { chain: Chain, becquerels: Quantity, reference: Date }
 pub fn Certificate.activities(self, pure_on: Date, date: Date) -> List<F64> {
   require pure_on <= date
 
+  // A chain with one member follows plain exponential decay, to the last bit.
+  claim if @chain.daughters.is_empty() {
+    days = F64(time.days_between(@reference, date))
+    plain = (-(ln_2 * days / @chain.parent.half_life.in_days())).exp() * @becquerels
+    result.size == 1 and identical(result[0], plain)
+  }
+
   activities_with(self, @chain.members().map(member => member.half_life.in_days()), pure_on, date)
 }
 

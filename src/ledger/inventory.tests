@@ -1,0 +1,62 @@
+import ./samples { day, disposal, ledger_of, receipt, split }
+import ./shares { Weight }
+import ./sources { Ledger }
+
+fn whole_inventory(ledger: Ledger, number: Int) -> Holding {
+  var all = Holding {}
+  for _, source in ledger.sources { all.add(measure(source, day(number), :sensitivities)) }
+  all
+}
+
+fn expect_same(actual: Reading, expected: Reading) {
+  tolerance = 1e-12 * expected.becquerels
+  expect (actual.becquerels - expected.becquerels).abs() <= tolerance
+  expect actual.slopes.size == expected.slopes.size
+  for key, slope in expected.slopes {
+    expect (actual.slopes[key].becquerels - slope.becquerels).abs() <= tolerance
+  }
+}
+
+data Cut { source: u8, days_later: u8, weights: [Weight; 3] }
+
+test "splits change no nuclide's total, or its slopes, on any date" (cuts: List<Cut>, on: u16) {
+  unsplit = ledger_of([receipt("A", 3, "Pb-210")])
+  var ledger = copy unsplit
+  for number, cut in cuts {
+    held = ledger.sources.keys().filter(id => ledger.sources[id].fate is :held)
+    id = held[Int(cut.source) % held.size]
+    date = time.days_between(day(0), ledger.sources[id].since) + cut.days_later
+    ledger.apply(split(id, date, List.filled_by(3, i => ("{number}.{i}", cut.weights[i]))))
+  }
+
+  (actual, expected) = (whole_inventory(ledger, on), whole_inventory(unsplit, on))
+  expect_same(actual.total, expected.total)
+  for name, reading in expected.by_nuclide { expect_same(actual.by_nuclide[name], reading) }
+}
+
+test "a part takes its share of the daughters that have already grown in" {
+  ledger = ledger_of([receipt("A", 0), split("A", 100, [("B", 1), ("C", 3)])])
+  whole = measure(ledger_of([receipt("A", 0)]).sources["A"], day(100), :activities)
+  part = measure(ledger.sources["B"], day(100), :activities)
+  expect whole.by_nuclide["Y-90"].becquerels > 990.0
+  expect part.by_nuclide["Y-90"].becquerels == whole.by_nuclide["Y-90"].becquerels / 4.0
+}
+
+test "a disposal changes nothing up to its date, and leaves zero after it" {
+  kept = ledger_of([receipt("A", 0)])
+  disposed = ledger_of([receipt("A", 0), disposal("A", 10)])
+  for number in -1..=10 {
+    expect whole_inventory(disposed, number) == whole_inventory(kept, number)
+  }
+
+  expect whole_inventory(disposed, each(11, 2_000_000))
+    == Holding { by_nuclide: Map.of_pairs([("Sr-90", Reading {}), ("Y-90", Reading {})]) }
+}
+
+test "a nuclide that's in two chains has one total, and one slope for its half-life" {
+  ledger = ledger_of([receipt("A", 0, "Pb-210"), receipt("B", 0, "Po-210")])
+  all = whole_inventory(ledger, 0)
+  expect all.total.becquerels == 2000.0 and all.by_nuclide["Po-210"].becquerels == 1000.0
+  expect all.total.slopes.values().map(slope => slope.nuclide.name)
+    == ["Pb-210", "Bi-210", "Po-210"]
+}
