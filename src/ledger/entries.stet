@@ -1,6 +1,7 @@
 // What the officer records.
 pub module
 
+import bytes { Bytes }
 import time { Date }
 import physics/decay { Certificate }
 import ./shares { Weight }
@@ -13,6 +14,13 @@ fn is_id(text: Str) -> Bool {
 }
 
 pub type Entry = receipt(Receipt) | split(Split) | disposal(Disposal)
+
+pub Entry is Bytes { is_saved = true }
+
+// An entry is read back from the journal exactly as it was written.
+claim every entry: Entry {
+  identical(bytes.try_decode<Entry>(bytes.encode(entry)), some(entry))
+}
 
 pub data Receipt { id: Id, date: Date, certificate: Certificate }
 pub data Split { id: Id, date: Date, parts: Parts }

@@ -1,0 +1,54 @@
+import system { FakeDisk }
+import ./sources
+import ./entries { Id }
+import ./samples { disposal, ledger_of, receipt, split }
+import ./shares { Weight }
+
+with Fs, Disk, FileInfo, FileControl = FakeDisk.new()
+
+// With so few ids, entries often name the same source, and many are refused.
+type Name = a | b | c | d | e
+
+type Step =
+  | receive(Name, on: u8, is_radium: Bool)
+  | split(Name, on: u8, Name, Name, Weight)
+  | dispose(Name, on: u8)
+
+fn Name.id(self) -> Id { @name }
+
+fn Step.entry(self) -> Entry {
+  match self {
+    :receive(name, on, is_radium) =>
+      receipt(name.id(), on, if is_radium { "Ra-226" } else { "H-3" })
+    :split(name, on, left, right, weight) =>
+      split(name.id(), on, [(left.id(), 1), (right.id(), weight)])
+    :dispose(name, on) => disposal(name.id(), on)
+  }
+}
+
+test "replaying the journal gives the session's ledger" (steps: List<Step>) {
+  var accepted: List<Entry> = [receipt("a", 0)]
+  var session = ledger_of(accepted)
+  record("lab", accepted[0])
+  for step in steps {
+    session.apply(step.entry()) catch _ {
+      expect record("lab", step.entry()) fails sources.Refusal(_)
+      continue
+    }
+
+    record("lab", step.entry())
+    accepted.push(step.entry())
+  }
+
+  Disk.restart(0)
+  var replayed = List<Entry>()
+  expect read("lab", entry => replayed.push(entry)) == session
+  expect replayed == accepted
+}
+
+test "only an accepted receipt creates a ledger" {
+  expect read("lab", _ => {}) fails Problem(:no_ledger)
+  expect record("lab", disposal("A", 0)) fails Problem(:no_ledger)
+  expect record("lab", receipt("A", 0, "Mo-99", reference: 400)) fails sources.Refusal(_)
+  expect not io.exists("lab")
+}
