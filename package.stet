@@ -3,3 +3,4 @@ stet 55 sha384:26ddffcae810c9e652173bd82c143449b901fbec22662ef3d37be99e9c436ea6b
 // The layers. Physics knows nothing of the ledger, and the ledger nothing of the command.
 folder src/physics restricted
 folder src/ledger trusted
+folder src/command trusted

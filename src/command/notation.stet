@@ -1,0 +1,129 @@
+// How the officer writes activities, chains, ids and parts.
+import printf
+import ledger/entries { Id, Part }
+import ledger/shares { Weight }
+import physics/catalog
+import physics/chains {
+  Chain, Daughter, Daughters, HalfLife, Name, Nuclide, Percent, Quantity, TimeUnit,
+}
+
+internal data Invalid { message: Text }
+
+fn invalid(text: Str, reason: Str) -> Invalid { Invalid { message: "\"{text}\" {reason}" } }
+
+internal table Unit | symbol: Str | becquerels: F64 {
+  becquerel         | "Bq"        | 1.0
+  kilobecquerel     | "kBq"       | 1e3
+  megabecquerel     | "MBq"       | 1e6
+  gigabecquerel     | "GBq"       | 1e9
+  terabecquerel     | "TBq"       | 1e12
+  petabecquerel     | "PBq"       | 1e15
+  nanocurie         | "nCi"       | 37.0
+  microcurie        | "uCi"       | 37e3
+  millicurie        | "mCi"       | 37e6
+  curie             | "Ci"        | 37e9
+  kilocurie         | "kCi"       | 37e12
+}
+
+// Symbols are case-sensitive, since a megacurie mustn't be read as a millicurie.
+internal fn parse_unit(text: Str) -> Unit {
+  Unit.all.first_where(unit => unit.symbol == text)
+    else fail invalid(text, "isn't one of {Unit.all.map(unit => unit.symbol).join(", ")}")
+}
+
+// Reads an activity such as 37MBq, and returns it in becquerels.
+internal fn parse_activity(text: Str) -> Quantity {
+  (count, symbol) = cut_unit(text) else fail invalid(text, "isn't an activity, such as 37MBq")
+  Quantity.of(count * parse_unit(symbol).becquerels) else fail invalid(
+    text,
+    "isn't between {chains.smallest_quantity} and {chains.largest_quantity} Bq",
+  )
+}
+
+fn parse_half_life(text: Str) -> HalfLife {
+  (count, symbol) = cut_unit(text) else fail invalid(text, "isn't a half-life, such as 28.79y")
+  unit = TimeUnit.all.first_where(unit => unit.symbol == symbol)
+    else fail invalid(symbol, "isn't one of {TimeUnit.all.map(unit => unit.symbol).join(", ")}")
+  HalfLife {
+    count: Quantity.of(count) else fail invalid(text, "is out of range for a half-life"),
+    unit,
+  }
+}
+
+// Separates a number from the unit that follows it.
+fn cut_unit(text: Str) -> (F64, Str)? {
+  end = (try text.bytes.find_last_where(byte => byte.is_digit())) + 1
+  if end == text.size { return none }
+  (try text[..end].to_float(), text[end..].trim())
+}
+
+// Reads the name of a parent in the catalog, or a chain in full, as `chain_text` writes it.
+internal fn parse_chain(text: Str) -> Chain {
+  if not text.contains("=") {
+    return catalog.find(text)
+      else fail invalid(text, "isn't a built-in chain, so give its half-life, as in Zn-65=243.93d")
+  }
+
+  members = text.split(',').list()
+  daughters = Daughters.of(members[1..].map(member => parse_daughter(member)))
+    else fail invalid(text, "has more than {chains.max_members} members")
+  chain = Chain { parent: parse_nuclide(members[0]), daughters }
+  if Set.of(chain.members().map(member => member.name)).size < members.size {
+    fail invalid(text, "has a nuclide twice")
+  }
+
+  chain
+}
+
+fn parse_daughter(text: Str) -> Daughter {
+  (nuclide, branching) = text.cut('@')
+  percent = parse_percent(branching else "100%")
+    else fail invalid(text, "needs a percentage above 0 and up to 100 after its @, as in @94.7%")
+  Daughter { nuclide: parse_nuclide(nuclide), branching: percent }
+}
+
+fn parse_percent(text: Str) -> Percent? { Percent.of(try (try text.strip_suffix("%")).to_float()) }
+
+fn parse_nuclide(text: Str) -> Nuclide {
+  (name, some(half_life)) =
+    text.cut('=') else fail invalid(text, "needs a half-life, as in Y-90=64.05h")
+  Nuclide {
+    name: Name.of(name) else fail invalid(name, "isn't a nuclide's name, such as Co-60 or Tc-99m"),
+    half_life: parse_half_life(half_life),
+  }
+}
+
+internal fn parse_id(text: Str) -> Id {
+  Id.of(text) else fail invalid(text, "can't be an id, which has to be one word")
+}
+
+// Reads ID=WEIGHT.
+internal fn parse_part(text: Str) -> Part {
+  (id, digits) = text.cut_last('=')
+  weight = parse_weight(digits)
+    else fail invalid(text, "isn't ID=WEIGHT, with a whole weight from 1 to {Int.max_value()}")
+  Part { id: parse_id(id), weight }
+}
+
+fn parse_weight(digits: Str?) -> Weight? { Weight.of(try (try digits).to_int()) }
+
+internal fn half_life_text(half_life: HalfLife) -> Text {
+  "{half_life.count}{half_life.unit.symbol}"
+}
+
+internal fn chain_text(chain: Chain) -> Text {
+  var text = nuclide_text(chain.parent)
+  for daughter in chain.daughters {
+    text.add(",{nuclide_text(daughter.nuclide)}")
+    if daughter.branching != 100.0 { text.add("@{daughter.branching}%") }
+  }
+
+  text
+}
+
+fn nuclide_text(nuclide: Nuclide) -> Text { "{nuclide.name}={half_life_text(nuclide.half_life)}" }
+
+// Fifteen digits give back the certificate's figure, without the rounding of its conversion.
+internal fn certified_text(becquerels: Quantity) -> Text {
+  "{printf.format_double(becquerels, 'g', 15)}Bq"
+}

@@ -1,0 +1,56 @@
+test "activities" {
+  expect parse_activity(each("37MBq", "37 MBq", "1mCi", "3.7e7Bq", "1000uCi", "0.037GBq")) == 37e6
+  expect certified_text(parse_activity("1.1uCi")) == "40700Bq"
+}
+
+test "what isn't an activity" {
+  text =
+    each("", "37", "MBq", "37mBq", "1MCi", "0Bq", "-1Bq", "1e41Bq", "1e999Bq", "nanBq", "1,5Bq")
+  expect parse_activity(text) fails Invalid { .. }
+}
+
+test "every built-in chain reads back from its name and from its text" {
+  for chain in catalog.all {
+    expect parse_chain(chain.parent.name) == chain and parse_chain(chain_text(chain)) == chain
+  }
+
+  expect chain_text(parse_chain("Cs-137")) == "Cs-137=30.08y,Ba-137m=2.552min@94.7%"
+}
+
+test "what isn't a chain" {
+  text = each(
+    "",
+    "co-60",
+    "co-60=5y",
+    "Co-60=5",
+    "Co-60=5m",
+    "Co-60=0y",
+    "Co-60=5y@50%",
+    "Co-60=5y,",
+    "Sr-90=29y,Y-90",
+    "Sr-90=29y,Y-90=64h@0%",
+    "Sr-90=29y,Y-90=64h@101%",
+    "Sr-90=29y,Y-90=64h@0.9",
+    "Sr-90=29y,Y-90=64h@nan%",
+    "Sr-90=29y,Sr-90=64h",
+  )
+  expect parse_chain(text) fails Invalid { .. }
+}
+
+fn chain_of(size: Size) -> Text { List.filled_by(size, i => "X-{i + 1}=1d").join(",") }
+
+expect parse_chain(chain_of(20)).members().size == 20
+expect parse_chain(chain_of(21)) fails Invalid { .. }
+
+test "parts" {
+  expect parse_part("A=1=25") == Part { id: "A=1", weight: 25 }
+  text = each("A", "A=", "=1", "A=0", "A=-1", "A=0.5", "A B=1", "A=9223372036854775808")
+  expect parse_part(text) fails Invalid { .. }
+}
+
+test "a mistyped chain is refused, or else reads back as it's shown" (position: u8, typo: Char) {
+  var chars = "Mo-99=65.94h,Tc-99m=6.007h@87.6%".char_list()
+  chars[Int(position) % chars.size] = typo
+  chain = parse_chain(chars.map(char => "{char}").join("")) catch _ { return }
+  expect parse_chain(chain_text(chain)) == chain
+}
