@@ -4,3 +4,8 @@ stet 55 sha384:26ddffcae810c9e652173bd82c143449b901fbec22662ef3d37be99e9c436ea6b
 folder src/physics restricted
 folder src/ledger trusted
 folder src/command trusted
+
+// All that this program may access.
+limits src/main.stet
+  may edit $--ledger, ledger
+  only src/ledger/journal may use files

@@ -1,1 +1,3 @@
-fn main() {}
+import command/officer
+
+fn main() -> u8 { officer.run() }

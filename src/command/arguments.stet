@@ -1,0 +1,30 @@
+// The command line. The comments on these types are its help.
+import cli
+import time { Date }
+
+// Keeps a ledger of sealed sources, and reports their activity on any date (YYYY-MM-DD).
+internal data Arguments {
+  ledger: cli.File?,  // the ledger's folder, if it isn't ./ledger
+  command: Command,
+}
+
+internal type Command =
+  // record a new source, as in S1 Sr-90 37MBq
+  | receive(id: Text, chain: Text, activity: Text, Receiving)
+  | split(id: Text, parts: List<Text>, Dated)  // divide a source by weights, as in S1 S1a=1 S1b=3
+  | dispose(id: Text, Dated)  // record a source's disposal
+  | history  // list every entry, in the order that they were recorded
+  | chains  // list the built-in chains, in the form that receive takes
+
+internal data Receiving {
+  reference: Date,  // the date of the certified activity
+  on: Date,         // the date on which it arrived
+}
+
+internal data Dated {
+  on: Date,  // the date on which it happened
+}
+
+pub Arguments is cli.Cli { ledger as "--ledger FOLDER", command as "COMMAND" }
+pub Receiving is cli.Cli { reference as "--reference DATE", on as "--on DATE" }
+pub Dated is cli.Cli { on as "--on DATE" }

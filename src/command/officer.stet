@@ -1,0 +1,87 @@
+// Runs the officer's command, and turns each failure into a message and an exit code.
+pub module
+
+import cli
+import error
+import io
+import system
+import ledger/entries { Disposal, Entry, Parts, Receipt, Split }
+import ledger/journal
+import ledger/sources { Refusal }
+import physics/decay { Certificate }
+import ./arguments { Arguments, Command }
+import ./notation { Invalid }
+import ./reports
+
+table Exit      | code: u8 {
+  refused       | 1
+  bad_arguments | 2
+  storage       | 3
+  output_lost   | 4
+}
+
+pub fn run() -> u8 {
+  arguments = cli.read<Arguments>("sources") catch e { return cli.report(e) }
+  folder: Path = if arguments.ledger is some(named) { named.path() } else { "ledger" }
+  output = perform(folder, arguments.command) catch e {
+    return match e {
+      Invalid(invalid) => complain(:bad_arguments, invalid.message)
+      Refusal(refusal) => complain(:refused, reports.refusal_text(refusal))
+      journal.Problem(:no_ledger) =>
+        complain(:storage, "there's no ledger in {folder}; the first receipt creates one")
+      journal.Problem(:unconfirmed) =>
+        complain(:storage, "the disk didn't confirm the entry; see whether the history has it")
+      error.Error(failure) => complain(:storage, failure.operator_message())
+      io.Error(failure) => complain(:storage, "{failure}")
+      system.FsError(failure) => complain(:storage, "the entry wasn't recorded: {failure}")
+    }
+  }
+
+  io.write_stdout(output) catch e {
+    return complain(:output_lost, "the command was carried out, but its output was lost: {e}")
+  }
+
+  0
+}
+
+fn complain(exit: Exit, message: Str) -> u8 {
+  io.report(exit.code, "sources: {system.unquoted_line(message)}")
+}
+
+// Returns the text to print.
+fn perform(folder: Path, command: Command) -> Text {
+  match command {
+    :receive(id, chain, activity, dates) => {
+      certificate = Certificate {
+        chain: notation.parse_chain(chain),
+        becquerels: notation.parse_activity(activity),
+        reference: dates.reference,
+      }
+
+      record(folder, :receipt(Receipt { id: notation.parse_id(id), date: dates.on, certificate }))
+    }
+    :split(id, words, dated) => {
+      parts = Parts.of(words.map(word => notation.parse_part(word)))
+        else fail Invalid { message: "a split needs at least two parts" }
+      record(folder, :split(Split { id: notation.parse_id(id), date: dated.on, parts }))
+    }
+    :dispose(id, dated) =>
+      record(folder, :disposal(Disposal { id: notation.parse_id(id), date: dated.on }))
+    :history => history(folder)
+    :chains => reports.catalog_lines()
+  }
+}
+
+// Returns the confirmation.
+fn record(folder: Path, entry: Entry) -> Text {
+  claim if succeeds { journal.record(_, entry) returned _ }
+
+  journal.record(folder, entry)
+  reports.entry_line(entry)
+}
+
+fn history(folder: Path) -> Text {
+  var lines = ""
+  _ = journal.read(folder, entry => lines.add(reports.entry_line(entry)))
+  lines
+}

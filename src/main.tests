@@ -1,0 +1,69 @@
+// These tests run the real main on a simulated machine.
+import server/scenarios { CommandResult, run_command, start_command }
+
+const receive_a = "receive A Sr-90 37MBq --reference 2020-01-01 --on 2020-02-01"
+const a_line = "2020-02-01 received A: Sr-90=28.79y,Y-90=64.05h, 37000000Bq on 2020-01-01\n"
+
+// Runs a scene on a machine whose ledger has the source A.
+fn with_ledger(scene: fn()) {
+  scenarios.run(main, autostart: false, () => {
+    expect output_of(receive_a) == a_line
+    scene()
+  })
+}
+
+fn output_of(command: Str) -> Text {
+  result = run_command(command)
+  expect result.exit_code == 0
+  result.stdout
+}
+
+fn complaint(exit_code: Int, message: Str) -> CommandResult {
+  CommandResult { exit_code, stderr: "sources: {message}\n" }
+}
+
+test "each entry is confirmed, and stays in the history" with scenarios {
+  with_ledger(() => {
+    split_line = "2021-01-01 split A: B=1 C=3\n"
+    disposal_line = "2022-01-01 disposed of B\n"
+    expect run_command("split A B=1 C=3 --on 2021-01-01") == CommandResult { stdout: split_line }
+    expect run_command("dispose B --on 2022-01-01") == CommandResult { stdout: disposal_line }
+    expect output_of("history") == a_line + split_line + disposal_line
+  })
+}
+
+test "a refusal says why, and records nothing" with scenarios {
+  with_ledger(() => {
+    expect run_command(receive_a) == complaint(1, "the id A is already in use")
+    expect run_command("dispose Z --on 2021-01-01") == complaint(1, "there's no source Z")
+    expect run_command("dispose A --on 2020-01-31")
+      == complaint(1, "A wasn't held until 2020-02-01")
+    expect run_command("split A B=1 --on 2021-01-01")
+      == complaint(2, "a split needs at least two parts")
+    expect run_command("receive B Co-60 5 --reference 2020-01-01 --on 2020-01-01")
+      == complaint(2, "\"5\" isn't an activity, such as 37MBq")
+    expect run_command("dispose A --on 2021-02-29").exit_code == 2
+    expect output_of("history") == a_line
+
+    _ = output_of("dispose A --on 2021-01-01")
+    expect run_command("split A B=1 C=1 --on 2020-06-01")
+      == complaint(1, "A was disposed of on 2021-01-01")
+  })
+}
+
+test "a mistyped folder isn't taken for an empty ledger" with scenarios {
+  with_ledger(() => {
+    expect run_command("--ledger typo history")
+      == complaint(3, "there's no ledger in typo; the first receipt creates one")
+    expect output_of("--ledger typo chains").contains("Sr-90=28.79y,Y-90=64.05h\n")
+  })
+}
+
+test "an entry stands if its confirmation can't be printed" with scenarios {
+  with_ledger(() => {
+    process = start_command("dispose A --on 2021-01-01")
+    process.close_output()
+    expect process.wait_for_exit(1m) == 4
+    expect output_of("history") == a_line + "2021-01-01 disposed of A\n"
+  })
+}
