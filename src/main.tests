@@ -67,3 +67,67 @@ test "an entry stands if its confirmation can't be printed" with scenarios {
     expect output_of("history") == a_line + "2021-01-01 disposed of A\n"
   })
 }
+
+// P's half-lives are 2 days and 1 day, so after 2 days it has 800 × 1/2 of its parent, and
+// 800 × 50% × 2 × (1/2 - 1/4) of its daughter.
+fn with_round_numbers(scene: fn()) {
+  scenarios.run(main, autostart: false, () => {
+    _ = output_of("receive P X-1=2d,Y-1=1d@50% 800kBq --reference 2020-01-01 --on 2020-01-01")
+    _ = output_of("receive Q Y-1=1d 400kBq --reference 2020-01-01 --on 2020-01-02")
+    _ = output_of("split P P1=1 P2=3 --on 2020-01-03")
+    _ = output_of("dispose P1 --on 2020-01-03")
+    scene()
+  })
+}
+
+test "the whole inventory's activity" with scenarios {
+  with_round_numbers(() => {
+    expect output_of("activity --on 2020-01-03 --unit kBq") == """
+      On 2020-01-03: 3 sources held
+      source       nuclide  activity (kBq)
+      Q            Y-1      100
+      Q            total    100
+      P1           X-1      100
+      P1           Y-1      50
+      P1           total    150
+      P2           X-1      300
+      P2           Y-1      150
+      P2           total    450
+      all sources  Y-1      300
+      all sources  X-1      400
+      all sources  total    700
+
+      """
+    expect output_of("activity --on 2019-12-31") == """
+      On 2019-12-31: 0 sources held
+      source       nuclide  activity (Bq)
+      all sources  total    0
+
+      """
+  })
+}
+
+test "one source's activity, and why it's zero" with scenarios {
+  with_round_numbers(() => {
+    expect output_of("activity Q --on 2020-01-04") == """
+      On 2020-01-04: Q is held
+      source  nuclide  activity (Bq)
+      Q       Y-1      50000
+      Q       total    50000
+
+      """
+    expect output_of("activity P1 --on 2020-01-04") == """
+      On 2020-01-04: P1 was disposed of on 2020-01-03
+      source  nuclide  activity (Bq)
+      P1      X-1      0
+      P1      Y-1      0
+      P1      total    0
+
+      """
+    expect output_of("activity P --on 2020-01-03").contains("P was split on 2020-01-03")
+    expect output_of("activity P1 --on 2020-01-02").contains("P1 isn't held until 2020-01-03")
+    expect output_of("activity Q --on 2022-01-01").ends_with("total    0\n")
+    expect run_command("activity Z --on 2020-01-02") == complaint(1, "there's no source Z")
+    expect run_command("activity --on 2020-01-02 --unit mBq").exit_code == 2
+  })
+}

@@ -13,6 +13,7 @@ internal type Command =
   | receive(id: Text, chain: Text, activity: Text, Receiving)
   | split(id: Text, parts: List<Text>, Dated)  // divide a source by weights, as in S1 S1a=1 S1b=3
   | dispose(id: Text, Dated)  // record a source's disposal
+  | activity(id: Text?, Query)  // report one source's activity, or the whole inventory's
   | history  // list every entry, in the order that they were recorded
   | chains  // list the built-in chains, in the form that receive takes
 
@@ -25,6 +26,12 @@ internal data Dated {
   on: Date,  // the date on which it happened
 }
 
+internal data Query {
+  on: Date,           // the date to report on
+  unit: Text = "Bq",  // Bq, kBq, MBq, GBq, TBq, PBq, nCi, uCi, mCi, Ci or kCi
+}
+
 pub Arguments is cli.Cli { ledger as "--ledger FOLDER", command as "COMMAND" }
 pub Receiving is cli.Cli { reference as "--reference DATE", on as "--on DATE" }
 pub Dated is cli.Cli { on as "--on DATE" }
+pub Query is cli.Cli { on as "--on DATE", unit as "--unit UNIT" }

@@ -9,7 +9,8 @@ import ledger/entries { Disposal, Entry, Parts, Receipt, Split }
 import ledger/journal
 import ledger/sources { Refusal }
 import physics/decay { Certificate }
-import ./arguments { Arguments, Command }
+import ./arguments { Arguments, Command, Query }
+import ./measurements
 import ./notation { Invalid }
 import ./reports
 
@@ -67,6 +68,7 @@ fn perform(folder: Path, command: Command) -> Text {
     }
     :dispose(id, dated) =>
       record(folder, :disposal(Disposal { id: notation.parse_id(id), date: dated.on }))
+    :activity(id, query) => report(folder, id, query)
     :history => history(folder)
     :chains => reports.catalog_lines()
   }
@@ -78,6 +80,15 @@ fn record(folder: Path, entry: Entry) -> Text {
 
   journal.record(folder, entry)
   reports.entry_line(entry)
+}
+
+fn report(folder: Path, id: Text?, query: Query) -> Text {
+  request = measurements.Request { date: query.on, unit: notation.parse_unit(query.unit) }
+  ledger = journal.read(folder, _ => {})
+  word = id else return measurements.inventory_report(ledger, request)
+  source_id = notation.parse_id(word)
+  source = ledger.sources.get(source_id) else fail Refusal.unknown(source_id)
+  measurements.source_report(source_id, source, request)
 }
 
 fn history(folder: Path) -> Text {
