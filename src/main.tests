@@ -131,3 +131,46 @@ test "one source's activity, and why it's zero" with scenarios {
     expect run_command("activity --on 2020-01-02 --unit mBq").exit_code == 2
   })
 }
+
+// The expected values come from differentiating the two-member formula.
+test "the sensitivity of every activity in the inventory" with scenarios {
+  with_round_numbers(() => {
+    expect output_of("sensitivity --on 2020-01-03 --unit kBq") == """
+      On 2020-01-03: 3 sources held
+      source       nuclide  activity (kBq)  half-life  sensitivity (% per %)
+      Q            Y-1      100             Y-1=1d     +1.386294
+      Q            total    100             Y-1=1d     +1.386294
+      P1           X-1      100             X-1=2d     +0.693147
+      P1           Y-1      50              X-1=2d     +0.386294
+      P1           Y-1      50              Y-1=1d     -0.386294
+      P1           total    150             X-1=2d     +0.590863
+      P1           total    150             Y-1=1d     -0.128765
+      P2           X-1      300             X-1=2d     +0.693147
+      P2           Y-1      150             X-1=2d     +0.386294
+      P2           Y-1      150             Y-1=1d     -0.386294
+      P2           total    450             X-1=2d     +0.590863
+      P2           total    450             Y-1=1d     -0.128765
+      all sources  Y-1      300             Y-1=1d     +0.204569
+      all sources  Y-1      300             X-1=2d     +0.257530
+      all sources  X-1      400             X-1=2d     +0.693147
+      all sources  total    700             Y-1=1d     +0.087672
+      all sources  total    700             X-1=2d     +0.506454
+
+      """
+  })
+}
+
+test "no activity has no sensitivity, and a certified one doesn't depend on a half-life"
+    with scenarios {
+  with_round_numbers(() => {
+    expect output_of("sensitivity P --on 2020-01-01") == """
+      On 2020-01-01: P is held
+      source  nuclide  activity (Bq)  half-life  sensitivity (% per %)
+      P       X-1      800000         X-1=2d      0.000000
+      P       Y-1      0              -          -
+      P       total    800000         X-1=2d      0.000000
+      P       total    800000         Y-1=1d      0.000000
+
+      """
+  })
+}

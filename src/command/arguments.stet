@@ -14,6 +14,7 @@ internal type Command =
   | split(id: Text, parts: List<Text>, Dated)  // divide a source by weights, as in S1 S1a=1 S1b=3
   | dispose(id: Text, Dated)  // record a source's disposal
   | activity(id: Text?, Query)  // report one source's activity, or the whole inventory's
+  | sensitivity(id: Text?, Query)  // report how those activities depend on each half-life
   | history  // list every entry, in the order that they were recorded
   | chains  // list the built-in chains, in the form that receive takes
 

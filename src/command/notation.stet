@@ -107,9 +107,7 @@ internal fn parse_part(text: Str) -> Part {
 
 fn parse_weight(digits: Str?) -> Weight? { Weight.of(try (try digits).to_int()) }
 
-internal fn half_life_text(half_life: HalfLife) -> Text {
-  "{half_life.count}{half_life.unit.symbol}"
-}
+fn half_life_text(half_life: HalfLife) -> Text { "{half_life.count}{half_life.unit.symbol}" }
 
 internal fn chain_text(chain: Chain) -> Text {
   var text = nuclide_text(chain.parent)
@@ -121,7 +119,9 @@ internal fn chain_text(chain: Chain) -> Text {
   text
 }
 
-fn nuclide_text(nuclide: Nuclide) -> Text { "{nuclide.name}={half_life_text(nuclide.half_life)}" }
+internal fn nuclide_text(nuclide: Nuclide) -> Text {
+  "{nuclide.name}={half_life_text(nuclide.half_life)}"
+}
 
 // Fifteen digits give back the certificate's figure, without the rounding of its conversion.
 internal fn certified_text(becquerels: Quantity) -> Text {

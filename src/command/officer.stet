@@ -6,6 +6,7 @@ import error
 import io
 import system
 import ledger/entries { Disposal, Entry, Parts, Receipt, Split }
+import ledger/inventory { Detail }
 import ledger/journal
 import ledger/sources { Refusal }
 import physics/decay { Certificate }
@@ -68,7 +69,8 @@ fn perform(folder: Path, command: Command) -> Text {
     }
     :dispose(id, dated) =>
       record(folder, :disposal(Disposal { id: notation.parse_id(id), date: dated.on }))
-    :activity(id, query) => report(folder, id, query)
+    :activity(id, query) => report(folder, id, query, :activities)
+    :sensitivity(id, query) => report(folder, id, query, :sensitivities)
     :history => history(folder)
     :chains => reports.catalog_lines()
   }
@@ -82,8 +84,8 @@ fn record(folder: Path, entry: Entry) -> Text {
   reports.entry_line(entry)
 }
 
-fn report(folder: Path, id: Text?, query: Query) -> Text {
-  request = measurements.Request { date: query.on, unit: notation.parse_unit(query.unit) }
+fn report(folder: Path, id: Text?, query: Query, detail: Detail) -> Text {
+  request = measurements.Request { date: query.on, unit: notation.parse_unit(query.unit), detail }
   ledger = journal.read(folder, _ => {})
   word = id else return measurements.inventory_report(ledger, request)
   source_id = notation.parse_id(word)

@@ -60,3 +60,10 @@ test "a nuclide that's in two chains has one total, and one slope for its half-l
   expect all.total.slopes.values().map(slope => slope.nuclide.name)
     == ["Pb-210", "Bi-210", "Po-210"]
 }
+
+test "two half-lives for one nuclide have a slope each" {
+  var revised = receipt("B", 0, "H-3")
+  if edit revised is :receipt(details) { details.certificate.chain.parent.half_life.count = 12.3 }
+  total = whole_inventory(ledger_of([receipt("A", 0, "H-3"), revised]), 100).total
+  expect total.slopes.values().map(slope => slope.nuclide.half_life.count) == [12.32, 12.3]
+}
