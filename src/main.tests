@@ -1,5 +1,8 @@
 // These tests run the real main on a simulated machine.
-import server/scenarios { CommandResult, run_command, start_command }
+import tasks
+import server/scenarios {
+  CommandResult, check_all_or_nothing, check_concurrent, run_command, start_command,
+}
 
 const receive_a = "receive A Sr-90 37MBq --reference 2020-01-01 --on 2020-02-01"
 const a_line = "2020-02-01 received A: Sr-90=28.79y,Y-90=64.05h, 37000000Bq on 2020-01-01\n"
@@ -172,5 +175,48 @@ test "no activity has no sensitivity, and a certified one doesn't depend on a ha
       P       total    800000         Y-1=1d      0.000000
 
       """
+  })
+}
+
+table Action | arguments: Str {
+  receive    | "receive B Co-60 1GBq --reference 2020-01-01 --on 2020-03-01"
+  split      | "split A B=1 C=3 --on 2021-01-01"
+  dispose    | "dispose A --on 2022-01-01"
+  report     | "activity --on 2023-01-01"
+}
+
+test "two commands at once act as if one ran after the other" with scenarios {
+  set_time_limit(120s)
+  (first, second) = (each(Action.all), each(Action.all))
+  with_ledger(() => check_concurrent(first.arguments, second.arguments, reads: ["history"]))
+}
+
+test "several first receipts at once all go into one ledger" with scenarios {
+  scenarios.run(main, autostart: false, () => {
+    lines = simulate(only: [], () => tasks.map_index(3, i => {
+      output_of("receive S{i} H-3 1Bq --reference 2020-01-01 --on 2020-01-01")
+    }))
+
+    expect output_of("history").lines().sorted() == lines.map(line => line.trim())
+  })
+}
+
+test "whatever fails, an entry is whole or absent, and kept if it was confirmed" with scenarios {
+  action = each(Action.receive, Action.split, Action.dispose)
+
+  // journal.end is the least length that the log may have. It's written after the entry is synced,
+  // so a failure can leave the previous one in place, which is still true.
+  with_ledger(() => check_all_or_nothing(action.arguments, reads: ["history"], ignored_files: [
+    "ledger/journal.end",
+  ]))
+}
+
+test "whatever fails while the ledger is created, it can be used afterward" with scenarios {
+  scenarios.run(main, autostart: false, () => {
+    first = simulate(() => run_command(receive_a))
+    scenarios.power_loss()
+    if first.exit_code == 0 or not first.stdout.is_empty() { expect output_of("history") == a_line }
+    _ = run_command(receive_a)
+    expect output_of("history") == a_line
   })
 }
