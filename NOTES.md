@@ -12,3 +12,17 @@
 4. A disposed source reports zero on every date after its disposal, and can't be split.
 5. A chain with one member follows plain exponential decay, and a longer one follows the Bateman equations, even if its half-lives are equal or far apart.
 6. A refused entry changes nothing, and an accepted one changes no activity before its own date.
+
+## Other rules
+- Dates are whole days, and a year is 365.25 of them.
+- A source holds nothing before the date of its receipt, even if it was certified earlier.
+- A source may arrive before its reference date. Its parent's activity is then worked backward, and its daughters grow in from its arrival.
+- A split has two parts or more, and uses the source up: from that date it reports zero, and its parts report their shares.
+- Entries may be recorded out of date order, but a split or a disposal can't be dated before its source was held. A source that was split or disposed of takes no further entry, whatever the date.
+- An id is one word, is case-sensitive, and is never used again, even after a disposal.
+- A receipt keeps the half-lives that it was recorded with. If receipts give one nuclide different half-lives, the inventory has one total for it, and a sensitivity to each.
+- A chain is one line of descent, with up to 20 different nuclides. Decays that branch off it aren't followed.
+- An activity in Bq, whether certified or on arrival, can't exceed 1e40. A certified one can't be under 1e-40, and a half-life's number has the same range.
+- Reports have seven significant digits. An activity under 1e-100 Bq is shown as 0, and has no sensitivity.
+- The inventory lists only the sources that are held on the date. Asking for any other by its id gives zeros and the reason.
+- A command waits for another that's writing to the same ledger.
