@@ -41,7 +41,7 @@ The code has three layers: src/physics, src/ledger and src/command.
 
 ## What's only tested
 - The daughters' activities and the sensitivities. For chains of up to 20 members, with equal, close and distant half-lives, the printed digits are compared with 400-digit arithmetic.
-- Scaling activities by a part's fraction and adding them up, which round. Splits change totals by less than one part in 10¹².
+- Scaling activities by a part's fraction and adding them up, which round. In the tests, splits change totals by less than one part in 10¹².
 - That replaying the journal rebuilds the session's ledger, and that confirmed entries survive kills, power cuts, disk faults and simultaneous commands.
 - Reading the command line, converting units and printing the reports.
 

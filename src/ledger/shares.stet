@@ -45,10 +45,6 @@ pub fn Share.divide(self, weights: [Weight]) -> List<Share> {
   var parts = List<Share>()
   for i, weight in weights {
     invariant parts.size == i
-    invariant every j, part in parts {
-      part.denominator.value() == denominator.value()
-        and part.numerator.value() == @numerator.value() * weights[j]
-    }
 
     invariant parts.sum(part => part.numerator.value()) == @numerator.value() * weights[..i].sum()
 

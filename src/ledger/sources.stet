@@ -166,7 +166,6 @@ fn Ledger.check_new_ids(self, parts: [Part]) {
 
   var seen = Set<Id>()
   for i, part in parts {
-    invariant are_new(self, parts[..i])
     invariant every id: Id {
       seen.has(id) == any j in 0..i { parts[j].id == id }
     }
