@@ -1,7 +1,8 @@
 // These tests run the real main on a simulated machine.
 import tasks
 import server/scenarios {
-  CommandResult, check_all_or_nothing, check_concurrent, run_command, start_command,
+  CommandResult, check_all_or_nothing, check_concurrent, read_file_bytes, remove_file, run_command,
+  start_command, write_file,
 }
 
 const receive_a = "receive A Sr-90 37MBq --reference 2020-01-01 --on 2020-02-01"
@@ -194,7 +195,9 @@ test "two commands at once act as if one ran after the other" with scenarios {
 test "several first receipts at once all go into one ledger" with scenarios {
   scenarios.run(main, autostart: false, () => {
     lines = simulate(only: [], () => tasks.map_index(3, i => {
-      output_of("receive S{i} H-3 1Bq --reference 2020-01-01 --on 2020-01-01")
+      result = run_command("receive S{i} H-3 1Bq --reference 2020-01-01 --on 2020-01-01")
+      expect result.exit_code == 0 and not result.stderr.contains("warning")
+      result.stdout
     }))
 
     expect output_of("history").lines().sorted() == lines.map(line => line.trim())
@@ -218,5 +221,63 @@ test "whatever fails while the ledger is created, it can be used afterward" with
     if first.exit_code == 0 or not first.stdout.is_empty() { expect output_of("history") == a_line }
     _ = run_command(receive_a)
     expect output_of("history") == a_line
+  })
+}
+
+const b_line = "2020-01-01 received B: H-3=12.32y, 1Bq on 2020-01-01\n"
+const note_path = "ledger/journal.end"
+
+const no_note_warning =
+  "warning: ledger/journal.end is missing or incomplete, so the latest entries may have been lost\n"
+
+fn bytes_of(path: Str) -> List<u8> { read_file_bytes(path) else panic("the ledger has this file") }
+
+// Runs a scene on a ledger of three receipts, whose journal is cut off inside the third.
+fn with_cut_journal(scene: fn()) {
+  with_ledger(() => {
+    _ = output_of("receive B H-3 1Bq --reference 2020-01-01 --on 2020-01-01")
+    _ = output_of("receive LAST H-3 1Bq --reference 2020-01-01 --on 2020-01-01")
+    journal = bytes_of("ledger/journal.0")
+    write_file("ledger/journal.0", journal.cut_bytes("LAST").0)
+    scene()
+  })
+}
+
+test "a journal that was cut short is refused while its note is whole" with scenarios {
+  with_cut_journal(() => {
+    result = run_command(each("history", "activity --on 2021-01-01", "dispose A --on 2021-01-01"))
+    expect result.exit_code == 3 and result.stdout == "" and result.stderr.contains("cut short")
+  })
+}
+
+test "every command warns if the journal's note is missing" with scenarios {
+  with_cut_journal(() => {
+    remove_file(note_path)
+    expect run_command("history")
+      == CommandResult { stdout: a_line + b_line, stderr: no_note_warning }
+    expect run_command("activity --on 2021-01-01").stderr == no_note_warning
+    expect run_command("activity LAST --on 2021-01-01") == CommandResult {
+      exit_code: 1,
+      stderr: no_note_warning + "sources: there's no source LAST\n",
+    }
+
+    // An entry can still be recorded, and that writes a new note.
+    disposal = run_command("dispose A --on 2021-01-01")
+    expect disposal.exit_code == 0 and disposal.stderr.starts_with(no_note_warning)
+    expect run_command("history") == CommandResult { stdout: a_line + b_line + disposal.stdout }
+  })
+}
+
+test "a note that was cut off or zeroed gets the same warning" with scenarios {
+  with_cut_journal(() => {
+    note = bytes_of(note_path)
+
+    // The note is whole once it has its newline. Any more of those are padding.
+    for size in 0..=note.trim_end().size {
+      for damaged in [copy note[..size], note[..size] + List.filled(note.size - size, u8(0))] {
+        write_file(note_path, damaged)
+        expect run_command("history").stderr == no_note_warning
+      }
+    }
   })
 }

@@ -21,7 +21,7 @@ for i in $(seq 20); do receive "S$i" Co-60 & done
 wait
 [ "$("$PROGRAM" history | wc -l)" -eq 20 ]
 
-# A ledger that was damaged, cut short or copied in part is never reported on or added to.
+# A ledger that was damaged, cut short or lacks its journal isn't reported on or added to.
 receive LAST Co-60
 at=$(grep -abo LAST ledger/journal.0 | cut -d: -f1)
 for copy in changed short partial; do cp -R ledger "$copy"; done
@@ -33,6 +33,12 @@ for command in activity "dispose S1"; do
   expect_storage_error "cut short" --ledger short $command --on 2021-01-01
   expect_storage_error journal --ledger partial $command --on 2021-01-01
 done
+
+# Without journal.end, a cut can't be told from a crash, so there's a warning instead.
+rm short/journal.end
+"$PROGRAM" --ledger short history > out 2> err
+[ "$(wc -l < out)" -eq 20 ]
+grep -qF "warning: short/journal.end is missing" err
 
 # A split into about as many parts as a command line holds changes no total.
 receive RADIUM Ra-226

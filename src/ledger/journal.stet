@@ -20,6 +20,7 @@ pub fn read(folder: Path, visit: fn(Entry)) -> Ledger {
   if not exists(folder) { fail Problem.no_ledger }
 
   _lock = io.lock("{folder}/", shared: true)
+  warn_if_length_is_unknown(folder)
   var ledger = Ledger()
   wal.read(folder, log_name, saved => {
     entry = replay(edit ledger, saved) else return false
@@ -45,6 +46,7 @@ pub fn record(folder: Path, entry: Entry) {
 
   // The log has a lock of its own, but that turns a second run away, and this makes it wait.
   _lock = io.lock("{folder}/")
+  if exists(folder) { warn_if_length_is_unknown(folder) }
   var ledger = Ledger()
   var log = wal.open_existing(folder, log_name, saved => replay(edit ledger, saved) is not none)
   log.disable_checkpoints()
@@ -87,4 +89,16 @@ fn replay(edit ledger: Ledger, saved: [u8]) -> Entry? {
 // If any of the log's files is left, the log itself reports those that are missing.
 fn exists(folder: Path) -> Bool {
   ["0", "1", "end"].any(suffix => io.exists("{folder}/{log_name}.{suffix}"))
+}
+
+// The log compares its length with the note in journal.end, and silently skips that if the note is
+// missing or cut off. That can't be an error here: a crash can leave a sound journal with no note,
+// and removing it is how the officer accepts one that was cut short. Call this under the lock, or
+// it may see the first receipt before its note.
+fn warn_if_length_is_unknown(folder: Path) {
+  path: Path = "{folder}/{log_name}.end"
+  note = io.read(path) catch io.Error { reason: :missing, .. } { List<u8>() }
+  if note.trim().is_empty() or not note.ends_with("\n") {
+    Log.line("warning: {path} is missing or incomplete, so the latest entries may have been lost")
+  }
 }
