@@ -136,6 +136,26 @@ test "one source's activity, and why it's zero" with scenarios {
   })
 }
 
+// Both have P's chain, and 800 kBq of its parent on 2020-01-01, from which the daughter grows in.
+test "daughters grow in from the reference date, or from the arrival if that's earlier"
+    with scenarios {
+  certificate = each(
+    "800kBq --reference 2020-01-01 --on 2020-01-03",
+    "400kBq --reference 2020-01-03 --on 2020-01-01",
+  )
+  scenarios.run(main, autostart: false, () => {
+    _ = output_of("receive R X-1=2d,Y-1=1d@50% {certificate}")
+    expect output_of("activity R --on 2020-01-03 --unit kBq") == """
+      On 2020-01-03: R is held
+      source  nuclide  activity (kBq)
+      R       X-1      400
+      R       Y-1      200
+      R       total    600
+
+      """
+  })
+}
+
 // The expected values come from differentiating the two-member formula.
 test "the sensitivity of every activity in the inventory" with scenarios {
   with_round_numbers(() => {

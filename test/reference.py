@@ -17,12 +17,13 @@ def run(*arguments):
     return subprocess.run(command, check=True, capture_output=True, text=True).stdout
 
 
-def activities(half_lives, percents, days):
+def activities(half_lives, percents, days, early):
+    """The source was pure `days` ago, which was `early` days before its reference date."""
     # The textbook's formula divides by zero for equal half-lives, so they're moved a hair apart.
     rates = [LN_2 / half_life * (1 + Decimal(i) / 10**14) for i, half_life in enumerate(half_lives)]
     terms, result = [], []
     for member, rate in enumerate(rates):
-        term = CERTIFIED * (-rate * days).exp()
+        term = CERTIFIED * (rates[0] * early - rate * days).exp()
         for i in range(member):
             term *= rates[i + 1] * percents[i + 1] / 100 / (rates[i] - rate)
             terms[i] *= rate * percents[member] / 100 / (rate - rates[i])
@@ -31,17 +32,19 @@ def activities(half_lives, percents, days):
     return result + [sum(result)]
 
 
-def check(source, half_lives, percents, days):
+def check(source, half_lives, percents, days, late=0, early=0):
+    """The source arrives `late` days after its reference date, or `early` days before it."""
     names = [f"X-{i + 1}" for i in range(len(half_lives))]
     members = [f"{name}={half_life}d" for name, half_life in zip(names, half_lives)]
     chain = ",".join([members[0]] + [f"{m}@{p}%" for m, p in zip(members[1:], percents[1:])])
-    run("receive", source, chain, f"{CERTIFIED}Bq", "--reference", START, "--on", START)
+    reference, arrival = START + datetime.timedelta(early), START + datetime.timedelta(late)
+    run("receive", source, chain, f"{CERTIFIED}Bq", "--reference", reference, "--on", arrival)
 
-    expected = activities(half_lives, percents, days)
+    expected = activities(half_lives, percents, days, early)
     step = Decimal("1e-40")
     nudged = [
-        activities(half_lives[:i] + [half_life * (1 + step)] + half_lives[i + 1 :], percents, days)
-        for i, half_life in enumerate(half_lives)
+        activities([*half_lives[:i], own * (1 + step), *half_lives[i + 1 :]], percents, days, early)
+        for i, own in enumerate(half_lives)
     ]
 
     report = run("sensitivity", source, "--on", START + datetime.timedelta(days))
@@ -72,3 +75,13 @@ for family, draw in enumerate(FAMILIES):
             half_lives = [Decimal(draw()) for _ in range(size)]
             percents = [rng.choice([100, 100, 36]) for _ in range(size)]
             check(f"S{family}.{size}.{days}", half_lives, percents, days)
+
+# Sources that were certified long before they arrived, and ones that arrived early.
+for size in [1, 2, 5]:
+    for days in [10, 4000]:
+        half_lives = [Decimal(f"{rng.uniform(100, 10_000):.1f}") for _ in range(size)]
+        percents = [rng.choice([100, 36]) for _ in range(size)]
+        for gap in [1, days]:
+            check(f"L{size}.{days}.{gap}", half_lives, percents, days, late=gap)
+        for gap in [1, days, days + 30]:
+            check(f"E{size}.{days}.{gap}", half_lives, percents, days, early=gap)

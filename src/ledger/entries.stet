@@ -32,7 +32,8 @@ pub type Parts = List<Part> where it.size >= 2
 // The date on which the daughters begin to grow in. That's the reference date, unless the source
 // arrived before it, as a precalibrated one does.
 pub fn Receipt.pure_on(self) -> Date {
-  claim result <= @date
+  claim result <= @date and result <= @certificate.reference
+  claim result == @date or result == @certificate.reference
 
   if @date < @certificate.reference { @date } else { @certificate.reference }
 }
