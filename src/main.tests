@@ -111,6 +111,21 @@ test "the whole inventory's activity" with scenarios {
   })
 }
 
+test "a curie is reported in every unit" with scenarios {
+  scenarios.run(main, autostart: false, () => {
+    _ = output_of("receive S H-3 1Ci --reference 2020-01-01 --on 2020-01-01")
+    figures = [
+      "3.7e+10 Bq", "3.7e+07 kBq", "37000 MBq", "37 GBq", "0.037 TBq", "3.7e-05 PBq", "1e+09 nCi",
+      "1000000 uCi", "1000 mCi", "1 Ci", "0.001 kCi",
+    ]
+    for figure in figures {
+      (number, some(unit)) = figure.cut(' ') else panic("it has a unit")
+      report = output_of("activity S --on 2020-01-01 --unit {unit}")
+      expect report.contains("activity ({unit})") and report.ends_with(" {number}\n")
+    }
+  })
+}
+
 test "one source's activity, and why it's zero" with scenarios {
   with_round_numbers(() => {
     expect output_of("activity Q --on 2020-01-04") == """

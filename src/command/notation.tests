@@ -3,6 +3,40 @@ test "activities" {
   expect certified_text(parse_activity("1.1uCi")) == "40700Bq"
 }
 
+// The figures come from the SI prefixes, and from the curie's definition as 3.7e10 Bq.
+table Prefix | symbol: Str | factor: F64 {
+  nano       | "n"         | 1e-9
+  micro      | "u"         | 1e-6
+  milli      | "m"         | 1e-3
+  plain      | ""          | 1.0
+  kilo       | "k"         | 1e3
+  mega       | "M"         | 1e6
+  giga       | "G"         | 1e9
+  tera       | "T"         | 1e12
+  peta       | "P"         | 1e15
+}
+
+fn is_close(actual: F64, expected: F64) -> Bool { (actual - expected).abs() <= 1e-15 * expected }
+
+test "every unit of activity is its prefix times a becquerel or a curie" {
+  symbols = Unit.all.map(unit => unit.symbol)
+  expect symbols.join(" ") == "Bq kBq MBq GBq TBq PBq nCi uCi mCi Ci kCi"
+  for symbol in symbols {
+    (letter, base) = (symbol[..symbol.size - 2], symbol[symbol.size - 2..])
+    prefix = Prefix.all.first_where(prefix => prefix.symbol == letter) else panic("it's listed")
+    one = if base == "Ci" { 3.7e10 } else { 1.0 }
+    expect is_close(parse_activity("2.5{symbol}"), 2.5 * prefix.factor * one)
+  }
+}
+
+// The journal saves a half-life's unit and not its length, so a change to one of these would also
+// change the sources that were already received.
+test "a year, in every unit of time" {
+  years = ["31557600e6us", "31557600e3ms", "31557600s", "525960min", "8766h", "365.25d", "1y"]
+  expect years.map(text => parse_half_life(text).unit).list() == TimeUnit.all
+  for text in years { expect is_close(parse_half_life(text).in_days(), 365.25) }
+}
+
 test "what isn't an activity" {
   text =
     each("", "37", "MBq", "37mBq", "1MCi", "0Bq", "-1Bq", "1e41Bq", "1e999Bq", "nanBq", "1,5Bq")
