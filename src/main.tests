@@ -63,6 +63,37 @@ test "a mistyped folder isn't taken for an empty ledger" with scenarios {
   })
 }
 
+// This doesn't show that the figures are right, only that nobody changes one by accident.
+test "the built-in chains" with scenarios {
+  scenarios.run(main, autostart: false, () => {
+    expect output_of("chains") == """
+      H-3=12.32y
+      C-14=5700y
+      Na-22=2.6018y
+      Fe-55=2.744y
+      Co-57=271.74d
+      Co-60=1925.28d
+      Ni-63=101.2y
+      Ge-68=270.93d,Ga-68=67.71min
+      Se-75=119.78d
+      Kr-85=10.739y
+      Sr-90=28.79y,Y-90=64.05h
+      Mo-99=65.94h,Tc-99m=6.007h@87.6%
+      Ru-106=371.8d,Rh-106=30.07s
+      I-125=59.407d
+      Ba-133=10.551y
+      Cs-137=30.08y,Ba-137m=2.552min@94.7%
+      Eu-152=13.517y
+      Ir-192=73.829d
+      Pb-210=22.2y,Bi-210=5.012d,Po-210=138.376d
+      Po-210=138.376d
+      Ra-226=1600y,Rn-222=3.8235d,Po-218=3.098min,Pb-214=26.8min,Bi-214=19.9min,Po-214=164.3us,Pb-210=22.2y,Bi-210=5.012d,Po-210=138.376d
+      Am-241=432.6y
+
+      """
+  })
+}
+
 test "an entry stands if its confirmation can't be printed" with scenarios {
   with_ledger(() => {
     process = start_command("dispose A --on 2021-01-01")

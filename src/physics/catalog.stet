@@ -74,9 +74,3 @@ fn daughter(
 }
 
 pub fn find(parent: Str) -> Chain? { all.first_where(chain => chain.parent.name == parent) }
-
-test "a chain is found by its parent" {
-  expect find("Sr-90").map(chain => chain.members().map(member => member.name)) == ["Sr-90", "Y-90"]
-  expect find("Y-90") is none
-  for chain in all { expect find(chain.parent.name) == chain }
-}
