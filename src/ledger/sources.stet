@@ -13,6 +13,11 @@ pub data Source { receipt: Frozen<Receipt>, share: Share, since: Date, fate: Fat
 // On the day of a split, the parts have taken the source's place. On the day of its disposal, a
 // source still counts.
 pub fn Source.is_held_on(self, date: Date) -> Bool {
+  claim result
+    == not (date < @since
+      or (@fate is :split(on) and date >= on)
+      or (@fate is :disposed(on) and date > on))
+
   @since <= date and match @fate {
     :held => true
     :split(on) => date < on
@@ -58,6 +63,35 @@ spec fn accepts(ledger: Ledger, entry: Entry) -> Bool {
   }
 }
 
+// Every source but this one is as it was.
+spec fn leaves_others_alone(before: Ledger, after: Ledger, id: Id) -> Bool {
+  every other, source in before.sources {
+    other == id or identical(after.sources.get(other), some(source))
+  }
+}
+
+// The one new source holds all that the receipt describes, from its date.
+spec fn was_received(before: Ledger, after: Ledger, receipt: Receipt) -> Bool {
+  source = after.sources.get(receipt.id) else return false
+  identical(source.receipt, Frozen.of(receipt))
+    and source.share.numerator.value() == source.share.denominator.value()
+    and source.since == receipt.date
+    and source.fate is :held
+    and after.sources.size == before.sources.size + 1
+    and leaves_others_alone(before, after, receipt.id)
+}
+
+// Only that source's fate changes.
+spec fn was_disposed_of(before: Ledger, after: Ledger, disposal: Disposal) -> Bool {
+  source = before.sources.get(disposal.id) else return false
+  identical(
+    after.sources.get(disposal.id),
+    some(Source { ..source, fate: :disposed(disposal.date) }),
+  )
+    and after.sources.size == before.sources.size
+    and leaves_others_alone(before, after, disposal.id)
+}
+
 // The parts divide the source's material, and take over from it with no gap and no overlap. No
 // other source appears or changes.
 spec fn was_split(before: Ledger, after: Ledger, split: Split) -> Bool {
@@ -65,9 +99,7 @@ spec fn was_split(before: Ledger, after: Ledger, split: Split) -> Bool {
   after.sources.get(split.id) is some(rest)
     and identical(rest, Source { ..whole, fate: :split(split.date) })
     and after.sources.size == before.sources.size + split.parts.size
-    and every id, source in before.sources {
-      id == split.id or identical(after.sources.get(id), some(source))
-    }
+    and leaves_others_alone(before, after, split.id)
     and any part_shares: List<Share> {
       shares.divides(whole.share, split.parts.map(part => part.weight), part_shares)
         and every i, part in split.parts {
@@ -92,10 +124,9 @@ pub proof fn split_leaves_no_gap_or_overlap(whole: Source, part: Source, on: Dat
 pub fn Ledger.apply(edit self, entry: Entry) {
   claim succeeds == accepts(old self, entry)
   claim if fails { identical(self, old self) }
+  claim if succeeds and entry is :receipt(receipt) { was_received(old self, self, receipt) }
   claim if succeeds and entry is :split(split) { was_split(old self, self, split) }
-  claim if succeeds and entry is :disposal(disposal) {
-    @sources[disposal.id].fate == :disposed(disposal.date)
-  }
+  claim if succeeds and entry is :disposal(disposal) { was_disposed_of(old self, self, disposal) }
 
   match entry {
     :receipt(receipt) => @receive(receipt)

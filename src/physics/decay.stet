@@ -11,17 +11,21 @@ const ln_2 = 0.6931471805599453
 // `becquerels` is the parent's activity on the reference date.
 pub data Certificate { chain: Chain, becquerels: Quantity, reference: Date }
 
+// A₀ × exp(−ln 2 × t / T). This has its own ln 2, so that a slip in the code's isn't shared.
+pub spec fn Certificate.plain_decay(self, date: Date) -> F64 {
+  days = F64(time.days_between(@reference, date))
+  (-(0.6931471805599453 * days / @chain.parent.half_life.in_days())).exp() * @becquerels
+}
+
 // Returns each member's activity in becquerels, in the chain's order. `pure_on` is the date on
 // which there were no daughters yet.
 pub fn Certificate.activities(self, pure_on: Date, date: Date) -> List<F64> {
   require pure_on <= date
 
-  // A chain with one member follows plain exponential decay, to the last bit.
-  claim if @chain.daughters.is_empty() {
-    days = F64(time.days_between(@reference, date))
-    plain = (-(ln_2 * days / @chain.parent.half_life.in_days())).exp() * @becquerels
-    result.size == 1 and identical(result[0], plain)
-  }
+  claim result.size == 1 + @chain.daughters.size
+
+  // The parent, and so a chain with one member, follows plain exponential decay to the last bit.
+  claim identical(result[0], @plain_decay(date))
 
   activities_with(self, @chain.members().map(member => member.half_life.in_days()), pure_on, date)
 }
@@ -42,6 +46,8 @@ pub fn Certificate.slopes(self, pure_on: Date, date: Date) -> List<List<F64>> {
 // Whether the parent's activity is within the range of quantities on a date. Before the reference
 // date it's more than was certified, without any bound.
 pub fn Certificate.is_computable_on(self, date: Date) -> Bool {
+  claim result == (@plain_decay(date) <= 1e40)
+
   parent_activity(self, @chain.parent.half_life.in_days(), date) <= chains.largest_quantity
 }
 
