@@ -27,6 +27,8 @@ fn Reading.add_slope(edit self, slope: Slope) {
 }
 
 fn Reading.add(edit self, other: Reading) {
+  claim identical(@becquerels, old @becquerels + other.becquerels)
+
   @becquerels += other.becquerels
   for _, slope in other.slopes { @add_slope(slope) }
 }
@@ -42,10 +44,52 @@ pub fn Holding.add(edit self, other: Holding) {
   for name, reading in other.by_nuclide { @add_reading(name, reading) }
 }
 
+spec fn is_empty(holding: Holding) -> Bool {
+  holding.total.becquerels == 0.0
+    and every _, reading in holding.by_nuclide { reading.becquerels == 0.0 }
+}
+
+spec fn has_no_repeats(members: [Nuclide]) -> Bool {
+  every i in 0..members.size {
+    every j in 0..i { members[j].name != members[i].name }
+  }
+}
+
+// Adds up a share of each activity, in order.
+spec fn total_of(share: F64, activities: [F64]) -> F64 {
+  last = activities.last() else return 0.0
+  total_of(share, activities[..activities.size - 1]) + share * last
+}
+
+// The holding has this share of each member's activity, under that member's name, and nothing else.
+// Each sum starts from 0.0, which changes no number but -0.0.
+spec fn has_share(holding: Holding, share: F64, members: [Nuclide], activities: [F64]) -> Bool {
+  holding.by_nuclide.size == activities.size and every i, activity in activities {
+    members.get(i) is some(member)
+      and holding.by_nuclide.get(member.name) is some(reading)
+      and identical(reading.becquerels, 0.0 + share * activity)
+  }
+}
+
 pub fn measure(source: Source, date: Date, detail: Detail) -> Holding {
-  claim if source.fate is :disposed(on) and date > on {
-    result.total.becquerels == 0.0
-      and every _, reading in result.by_nuclide { reading.becquerels == 0.0 }
+  claim if source.fate is :disposed(on) and date > on { is_empty(result) }
+  claim if not source.is_held_on(date) { is_empty(result) }
+
+  // A source that's held has its share of the activities of the material that was received.
+  claim if source.is_held_on(date) {
+    certificate = source.receipt.certificate
+    (share, members) = (source.share.to_float(), certificate.chain.members())
+    activities = certificate.activities(source.receipt.pure_on(), date)
+    identical(result.total.becquerels, total_of(share, activities))
+      and if has_no_repeats(members) { has_share(result, share, members, activities) }
+  }
+
+  // With one member, that's its share of the plain exponential decay of the certified activity.
+  claim if source.is_held_on(date) and source.receipt.certificate.chain.daughters.is_empty() {
+    certificate = source.receipt.certificate
+    expected = 0.0 + source.share.to_float() * certificate.plain_decay(date)
+    identical(result.total.becquerels, expected)
+      and identical(result.by_nuclide[certificate.chain.parent.name].becquerels, expected)
   }
 
   certificate = source.receipt.certificate
@@ -59,7 +103,14 @@ pub fn measure(source: Source, date: Date, detail: Detail) -> Holding {
   }
 
   var holding = Holding {}
-  for member, activity in certificate.activities(pure_on, date) {
+  activities = certificate.activities(pure_on, date)
+  for member, activity in activities {
+    invariant identical(holding.total.becquerels, total_of(share, activities[..member]))
+    invariant if has_no_repeats(members) {
+      has_share(holding, share, members, activities[..member])
+        and every later in member..members.size { not holding.by_nuclide.has(members[later].name) }
+    }
+
     var reading = Reading { becquerels: share * activity }
 
     // A member doesn't depend on those that come after it.
