@@ -22,6 +22,14 @@ claim every entry: Entry {
   identical(bytes.try_decode<Entry>(bytes.encode(entry)), some(entry))
 }
 
+pub spec fn Entry.date(self) -> Date {
+  match self {
+    :receipt(receipt) => receipt.date
+    :split(split) => split.date
+    :disposal(disposal) => disposal.date
+  }
+}
+
 pub data Receipt { id: Id, date: Date, certificate: Certificate }
 pub data Split { id: Id, date: Date, parts: Parts }
 pub data Disposal { id: Id, date: Date }

@@ -3,7 +3,8 @@ pub module
 
 import time { Date }
 import physics/chains { Name, Nuclide }
-import ./sources { Source }
+import ./entries { Entry, Id, Receipt }
+import ./sources { Ledger, Source }
 
 // Sensitivities take several times as long as activities, so they're only computed on request.
 pub type Detail = activities | sensitivities
@@ -92,11 +93,17 @@ pub fn measure(source: Source, date: Date, detail: Detail) -> Holding {
       and identical(result.by_nuclide[certificate.chain.parent.name].becquerels, expected)
   }
 
-  certificate = source.receipt.certificate
-  members = certificate.chain.members()
-  if not source.is_held_on(date) { return empty_holding(members) }
+  if not source.is_held_on(date) {
+    return empty_holding(source.receipt.certificate.chain.members())
+  }
 
-  (share, pure_on) = (source.share.to_float(), source.receipt.pure_on())
+  measure_share(source.receipt, source.share.to_float(), date, detail)
+}
+
+// This isn't given the source, so that a later split or disposal can't affect what it returns.
+fn measure_share(receipt: Receipt, share: F64, date: Date, detail: Detail) -> Holding {
+  (certificate, pure_on) = (receipt.certificate, receipt.pure_on())
+  members = certificate.chain.members()
   slopes = match detail {
     :activities => List<List<F64>>()
     :sensitivities => certificate.slopes(pure_on, date)
@@ -122,6 +129,29 @@ pub fn measure(source: Source, date: Date, detail: Detail) -> Holding {
   }
 
   holding
+}
+
+// Before an entry's date, every source has the activities and slopes that it had without the entry,
+// and those that the entry adds have none.
+pub proof fn entry_changes_no_earlier_activity(
+  before: Ledger,
+  entry: Entry,
+  id: Id,
+  date: Date,
+  detail: Detail,
+) {
+  require date < entry.date()
+
+  claim if before.after(entry) returns some(after)
+      and after.sources.get(id) is some(now)
+      and measure(now, date, detail) returns holding {
+    match before.sources.get(id) {
+      some(was) => if measure(was, date, detail) returns earlier { identical(holding, earlier) }
+      none => is_empty(holding)
+    }
+  }
+
+  if before.after(entry) is some(after) { prove sources.holds_the_same(before, after, date) }
 }
 
 fn empty_holding(members: [Nuclide]) -> Holding {

@@ -35,6 +35,9 @@ pub type Refusal =
 
 // The sources are in the order of their entries.
 pub type Ledger { pub readonly sources: Map<Id, Source> = Map() }
+  // No source is held before its material arrived, which is what lets it be measured.
+  claim every _, source in @sources { source.receipt.date <= source.since }
+
   // No source is forgotten, and one that was split or disposed of never changes again.
   claim every method {
     every id, source in old @sources {
@@ -120,6 +123,20 @@ pub proof fn split_leaves_no_gap_or_overlap(whole: Source, part: Source, on: Dat
   claim not (rest.is_held_on(date) and part.is_held_on(date))
 }
 
+// On this date, both ledgers hold the same sources, and each has the same share of the same
+// receipt.
+pub spec fn holds_the_same(before: Ledger, after: Ledger, date: Date) -> Bool {
+  every id, _ in before.sources { after.sources.has(id) } and every id, now in after.sources {
+    if before.sources.get(id) is some(was) {
+      now.is_held_on(date) == was.is_held_on(date)
+        and identical(now.receipt, was.receipt)
+        and identical(now.share, was.share)
+    } else {
+      not now.is_held_on(date)
+    }
+  }
+}
+
 // Fails with a Refusal if the entry doesn't fit the earlier ones.
 pub fn Ledger.apply(edit self, entry: Entry) {
   claim succeeds == accepts(old self, entry)
@@ -128,11 +145,29 @@ pub fn Ledger.apply(edit self, entry: Entry) {
   claim if succeeds and entry is :split(split) { was_split(old self, self, split) }
   claim if succeeds and entry is :disposal(disposal) { was_disposed_of(old self, self, disposal) }
 
+  // No entry rewrites the past.
+  claim every date: Date {
+    if date < entry.date() { holds_the_same(old self, self, date) }
+  }
+
   match entry {
     :receipt(receipt) => @receive(receipt)
     :split(split) => @split(split)
     :disposal(disposal) => @dispose(disposal)
   }
+}
+
+// `apply` as a function of values, so that a claim can call it. It returns none for a refusal.
+pub fn Ledger.after(self, entry: Entry) -> Ledger? {
+  claim if result is some(after) {
+    every date: Date {
+      if date < entry.date() { holds_the_same(self, after, date) }
+    }
+  }
+
+  var ledger = copy self
+  ledger.apply(entry) catch _ { return none }
+  ledger
 }
 
 fn Ledger.receive(edit self, receipt: Receipt) {
