@@ -15,26 +15,57 @@ pub type Problem =
   | no_ledger
   | unconfirmed  // The disk didn't confirm the entry, which may or may not have been kept.
 
+// The ledger of one session that applies these entries in turn, or none if it refuses one.
+spec fn session(entries: [Entry]) -> Ledger? {
+  last = entries.last() else return Ledger()
+  (try session(entries[..entries.size - 1])).after(last)
+}
+
+// The ledger that these records stand for, or none if one is unreadable or breaks a rule.
+spec fn replayed(records: [List<u8>]) -> Ledger? {
+  last = records.last() else return Ledger()
+  if last.size > Size.max_items() { return none }  // No real list is that long.
+  (try replayed(records[..records.size - 1])).after(try bytes.try_decode<Entry>(last))
+}
+
+// Replaying a session's records gives that session's ledger.
+pub proof fn replay_gives_the_session(entries: [Entry], records: [List<u8>]) {
+  require records.size == entries.size
+  require every i, entry in entries {
+    bytes.encode(entry) returns _ and records[i] == bytes.encode(entry)
+  }
+
+  claim identical(replayed(records), session(entries))
+
+  if entries.size > 0 {
+    replay_gives_the_session(entries[..entries.size - 1], records[..records.size - 1])
+  }
+}
+
+// One run's ledger, and the records that it has read or added.
+type Run { ledger: Ledger = Ledger(), records: ProofOnly<List<List<u8>>> = proof_only([]) }
+  claim identical(replayed(@records), some(@ledger))
+
 // Rebuilds the ledger, and passes each entry to `visit` on the way.
 pub fn read(folder: Path, visit: fn(Entry)) -> Ledger {
   if not exists(folder) { fail Problem.no_ledger }
 
   _lock = io.lock("{folder}/", shared: true)
   warn_if_length_is_unknown(folder)
-  var ledger = Ledger()
+  var run = Run {}
   wal.read(folder, log_name, saved => {
-    entry = replay(edit ledger, saved) else return false
+    entry = run.replay(saved) else return false
     visit(entry)
     true
   })
 
-  ledger
+  run.ledger
 }
 
 // Checks an entry against the ledger, and returns once it's on disk. The first receipt creates the
 // ledger.
 pub fn record(folder: Path, entry: Entry) {
-  claim if succeeds { append(_, entry) returned _ }
+  claim if succeeds { Run.append(_, entry) returned _ }
 
   if not exists(folder) {
     // A refused entry mustn't leave an empty ledger behind, to be mistaken for the real one.
@@ -47,21 +78,18 @@ pub fn record(folder: Path, entry: Entry) {
   // The log has a lock of its own, but that turns a second run away, and this makes it wait.
   _lock = io.lock("{folder}/")
   if exists(folder) { warn_if_length_is_unknown(folder) }
-  var ledger = Ledger()
-  var log = wal.open_existing(folder, log_name, saved => replay(edit ledger, saved) is not none)
+  var run = Run {}
+  var log = wal.open_existing(folder, log_name, saved => run.replay(saved) is not none)
   log.disable_checkpoints()
 
   // A BlockingLog would be simpler, but only this writer notes the log's length as it closes, which
   // is how a copy that was cut short gets noticed.
   with wal.Wal = edit log {
-    tasks.cancel_when(
-      () => append(edit ledger, entry),
-      () => wal.run_writer(_ => false, _ => false),
-    )
+    tasks.cancel_when(() => run.append(entry), () => wal.run_writer(_ => false, _ => false))
   }
 }
 
-fn append(edit ledger: Ledger, entry: Entry) {
+fn Run.append(edit self, entry: Entry) {
   // Only an entry that the ledger accepted is written, and it's synced before this succeeds.
   claim before wal.write(_) { Ledger.apply(_, entry) returned _ }
   claim if succeeds {
@@ -70,19 +98,31 @@ fn append(edit ledger: Ledger, entry: Entry) {
     }
   }
 
+  // That's the only record, so the next run's replay will give this run's ledger.
+  claim wal.write.calls.size <= 1
+  claim if succeeds { @records == old @records + [bytes.encode(entry)] }
+
   // A refusal has to rest on entries that will last, and a run that was killed may have left one
   // that isn't synced.
   if not wal.wait_synced(wal.last_seq()) { fail Problem.unconfirmed }
 
-  ledger.apply(entry)
-  number = wal.write(bytes.encode(entry))
+  encoded = bytes.encode(entry)
+  @ledger.apply(entry)
+  @records = proof_only(@records + [encoded])
+  number = wal.write(encoded)
   if not wal.wait_synced(number) { fail Problem.unconfirmed }
 }
 
 // Returns none for a record that can't be read or breaks a rule, and the log then reports damage.
-fn replay(edit ledger: Ledger, saved: [u8]) -> Entry? {
+fn Run.replay(edit self, saved: [u8]) -> Entry? {
+  claim (result is none) == (replayed(old @records + [saved]) is none)
+  claim if result is not none {
+    @records == old @records + [saved] and identical(result, bytes.try_decode<Entry>(saved))
+  }
+
   entry = try bytes.try_decode<Entry>(saved)
-  ledger.apply(entry) catch _ { return none }
+  @ledger.apply(entry) catch _ { return none }
+  @records = proof_only(@records + [saved])
   entry
 }
 

@@ -1,3 +1,4 @@
+import error
 import system { FakeDisk }
 import ./sources
 import ./entries { Id }
@@ -51,4 +52,18 @@ test "only an accepted receipt creates a ledger" {
   expect record("lab", disposal("A", 0)) fails Problem(:no_ledger)
   expect record("lab", receipt("A", 0, "Mo-99", reference: 400)) fails sources.Refusal(_)
   expect not io.exists("lab")
+}
+
+// Only a bug or a forger could write these, since their checksums are right.
+test "a journal is refused if a record is unreadable or breaks a rule" {
+  record("lab", receipt("A", 0))
+  var log = wal.open_blocking("lab", log_name, _ => true)
+  log.append(
+    each(copy "not an entry".bytes, bytes.encode(receipt("A", 1)), bytes.encode(disposal("Z", 1)))
+  )
+  log.append(bytes.encode(receipt("B", 0)))
+  wal.ended(log)
+
+  expect read("lab", _ => {}) fails error.Error { cause: :damaged, .. }
+  expect record("lab", receipt("C", 0)) fails error.Error { cause: :damaged, .. }
 }
