@@ -23,6 +23,8 @@ table Exit      | code: u8 {
 }
 
 pub fn run() -> u8 {
+  claim before io.write_stdout(_) { perform returned _ }
+
   arguments = cli.read<Arguments>("sources") catch e { return cli.report(e) }
   folder: Path = if arguments.ledger is some(named) { named.path() } else { "ledger" }
   output = perform(folder, arguments.command) catch e {
@@ -52,6 +54,15 @@ fn complain(exit: Exit, message: Str) -> u8 {
 
 // Returns the text to print.
 fn perform(folder: Path, command: Command) -> Text {
+  // A command that makes an entry is confirmed only once the journal has it. No other makes one.
+  claim if command is :receive(_, _, _, _) | :split(_, _, _) | :dispose(_, _) {
+    if succeeds { journal.record returned _ }
+  } else {
+    journal.record never called
+  }
+
+  claim journal.record.calls.size <= 1
+
   match command {
     :receive(id, chain, activity, dates) => {
       certificate = Certificate {

@@ -11,6 +11,18 @@ import ./sources { Ledger }
 
 const log_name = "journal"
 
+// `Run.append` is the only way into the log, and nothing here removes or replaces a file.
+claim never uses wal.write except [Run.append]
+
+claim never uses files except [
+  files.read,
+  io.make_folders,
+  io.lock,
+  wal.open_existing,
+  wal.run_writer,
+  Run.append,
+]
+
 pub type Problem =
   | no_ledger
   | unconfirmed  // The disk didn't confirm the entry, which may or may not have been kept.
@@ -48,6 +60,8 @@ type Run { ledger: Ledger = Ledger(), records: ProofOnly<List<List<u8>>> = proof
 
 // Rebuilds the ledger, and passes each entry to `visit` on the way.
 pub fn read(folder: Path, visit: fn(Entry)) -> Ledger {
+  claim never uses files except [files.read, io.lock]
+
   if not exists(folder) { fail Problem.no_ledger }
 
   _lock = io.lock("{folder}/", shared: true)
@@ -97,6 +111,8 @@ fn Run.append(edit self, entry: Entry) {
       saved == bytes.encode(entry) and wal.wait_synced(number) returned true
     }
   }
+
+  claim never uses files except [wal.write, wal.wait_synced, wal.last_seq]
 
   // That's the only record, so the next run's replay will give this run's ledger.
   claim wal.write.calls.size <= 1
