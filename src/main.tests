@@ -347,3 +347,50 @@ test "a note that was cut off or zeroed gets the same warning" with scenarios {
     }
   })
 }
+
+// The first version of the program wrote this ledger, and printed these reports. Don't write it
+// again with a later one: the point is that the ledgers which laboratories have still mean the
+// same.
+const first_ledger = embed "golden/"
+
+test "a ledger from the first version gives the same history and inventory" with scenarios {
+  scenarios.run(main, autostart: false, () => {
+    for (name, contents) in first_ledger { write_file("ledger/{name}", contents) }
+    expect run_command("history") == CommandResult {
+      stdout: """
+        2020-02-29 received OLD: X-1=2y,X-2=30d@87.6%,X-3=12h,X-4=45min,X-5=20s,X-6=5ms,X-7=164.3us, 55500000Bq on 2019-03-04
+        2021-06-01 received Källa: Co-60=1925.28d, 2000000000Bq on 2021-06-07
+        2022-01-01 split OLD: A=1 B=300
+        2023-12-31 disposed of A
+
+        """,
+    }
+
+    expect output_of("activity --on 2024-01-01") == """
+      On 2024-01-01: 2 sources held
+      source       nuclide  activity (Bq)
+      Källa        Co-60    1.426815e+09
+      Källa        total    1.426815e+09
+      B            X-1      1.03735e+07
+      B            X-2      9476357
+      B            X-3      9482847
+      B            X-4      9483253
+      B            X-5      9483256
+      B            X-6      9483256
+      B            X-7      9483256
+      B            total    6.726572e+07
+      all sources  Co-60    1.426815e+09
+      all sources  X-1      1.03735e+07
+      all sources  X-2      9476357
+      all sources  X-3      9482847
+      all sources  X-4      9483253
+      all sources  X-5      9483256
+      all sources  X-6      9483256
+      all sources  X-7      9483256
+      all sources  total    1.494081e+09
+
+      """
+    expect run_command("dispose B --on 2024-01-01")
+      == CommandResult { stdout: "2024-01-01 disposed of B\n" }
+  })
+}
