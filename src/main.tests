@@ -394,3 +394,138 @@ test "a ledger from the first version gives the same history and inventory" with
       == CommandResult { stdout: "2024-01-01 disposed of B\n" }
   })
 }
+
+// A plain model of the whole program, which shares no code with it. With so few ids and days,
+// entries often name the same source or fall on the same day.
+type Label = a | b | c | d | e
+type Day = Int where 1 <= it <= 6
+type Weight = Int where 1 <= it <= 9
+
+// A split or a disposal picks one of the sources so far, whether or not it's still there.
+type Step =
+  | receive(Label, on: Day, reference: Day)
+  | split(pick: u8, on: Day, Label, Weight, Label, Weight)
+  | dispose(pick: u8, on: Day)
+
+type Steps = List<Step> where it.size <= 6
+
+// It's held from `first_day` to `last_day`, and has `becquerels` of its parent on `reference`.
+data ModelSource {
+  id: Text,
+  becquerels: F64,
+  reference: Int,
+  pure_on: Int,
+  first_day: Int,
+  last_day: Int? = none,
+}
+
+// Returns the activities of the parent, whose half-life is 2 days, and of the daughter, whose
+// half-life is 1 day and which half of the decays lead to.
+fn ModelSource.activities(self, day: Int) -> (F64, F64) {
+  parent = @becquerels * (0.5).pow(F64(day - @reference) / 2.0)
+  (parent, parent * (1.0 - (0.5).pow(F64(day - @pure_on) / 2.0)))
+}
+
+fn date(day: Int) -> Text { "2020-01-0{day}" }
+
+// Returns the step's command, its day, and whether it should be accepted.
+fn take_step(edit model: List<ModelSource>, step: Step) -> (Text, Int, Bool) {
+  ids = model.map(source => source.id)
+  match step {
+    :receive(label, on, reference) => {
+      id = label.name
+      if not ids.has(id) {
+        pure_on = min(on, reference)
+        model.push(ModelSource { id, becquerels: 1000.0, reference, pure_on, first_day: on })
+      }
+
+      dates = "--reference {date(reference)} --on {date(on)}"
+      ("receive {id} X-1=2d,Y-1=1d@50% 1kBq {dates}", on, not ids.has(id))
+    }
+    :split(pick, on, left, left_weight, right, right_weight) => {
+      at = Int(pick) % model.size
+      whole = copy model[at]
+      are_new = left != right and not ids.has(left.name) and not ids.has(right.name)
+      is_accepted = are_new and whole.last_day is none and whole.first_day <= on
+      if is_accepted {
+        model[at].last_day = on - 1
+        for (label, weight) in [(left, left_weight), (right, right_weight)] {
+          becquerels = whole.becquerels * F64(weight) / F64(left_weight + right_weight)
+          model.push(ModelSource { ..whole, id: label.name, becquerels, first_day: on })
+        }
+      }
+
+      parts = "{left.name}={left_weight} {right.name}={right_weight}"
+      ("split {whole.id} {parts} --on {date(on)}", on, is_accepted)
+    }
+    :dispose(pick, on) => {
+      edit source = model[Int(pick) % model.size]
+      is_accepted = source.last_day is none and source.first_day <= on
+      if is_accepted { source.last_day = on }
+      ("dispose {source.id} --on {date(on)}", on, is_accepted)
+    }
+  }
+}
+
+// Returns each row's source and nuclide, and its activity.
+fn model_rows(model: [ModelSource], day: Int) -> List<(Text, F64)> {
+  var rows = List<(Text, F64)>(), parents = 0.0, daughters = 0.0
+  for source in model {
+    if day < source.first_day or day > (source.last_day else day) { continue }
+    (parent, daughter) = source.activities(day)
+    rows.push(("{source.id} X-1", parent))
+    rows.push(("{source.id} Y-1", daughter))
+    rows.push(("{source.id} total", parent + daughter))
+    parents += parent
+    daughters += daughter
+  }
+
+  if not rows.is_empty() {
+    rows.push(("all sources X-1", parents))
+    rows.push(("all sources Y-1", daughters))
+  }
+
+  rows.push(("all sources total", parents + daughters))
+  rows
+}
+
+fn expect_rows(report: Str, expected: [(Text, F64)]) {
+  lines = report.lines()
+  expect lines.size == 2 + expected.size
+  for i, (label, becquerels) in expected {
+    words = lines[2 + i].words().list()
+    expect words[..words.size - 1].join(" ") == label
+
+    // Reports have seven digits.
+    shown = words[words.size - 1].to_float() else panic("a row ends with its activity")
+    expect (shown - becquerels).abs() <= 5.1e-7 * becquerels
+  }
+}
+
+fn daily_reports() -> List<Text> {
+  List.filled_by(7, i => output_of("activity --on {date(i + 1)}"))
+}
+
+test "the inventory agrees with a plain model, and no entry changes an earlier report" (
+  steps: Steps,
+) with scenarios {
+  set_time_limit(120s)
+  scenarios.run(main, autostart: false, () => {
+    var model = List<ModelSource>()
+    _ = output_of(take_step(edit model, :receive(:a, 2, 1)).0)
+    var before = daily_reports()
+    for step in steps {
+      (command, day, is_accepted) = take_step(edit model, step)
+      expect run_command(command).exit_code == if is_accepted { 0 } else { 1 }
+      scenarios.power_loss()
+
+      after = daily_reports()
+      for i, report in after {
+        expect_rows(report, model_rows(model, i + 1))
+        if not is_accepted or i + 1 < day { expect report == before[i] }
+      }
+
+      before = after
+    }
+  })
+}
