@@ -46,6 +46,6 @@ The code has three layers: src/physics, src/ledger and src/command.
 - Reading the command line, converting units and printing the reports.
 
 ## What's checked on each run
-Each run checks the journal's checksums and the ledger's rules as it replays it, and refuses a damaged one. It also refuses a journal that has lost entries from its end, but only as far as the file journal.end can show that, which notes the length after each write:
+Each run checks the journal's checksums and the ledger's rules as it replays it, and refuses a damaged one. It also refuses a journal that was emptied, or has lost entries from its end, but only as far as the file journal.end can show that, which notes the length after each write:
 - If journal.end is missing or cut off, the command warns on standard error, and goes on with the entries before any cut or damage at the journal's end. Compare `history` with your records before you record anything, since that writes a new note and ends the warnings.
 - If journal.end is out of date, as it can be after a crash or a disk fault, the loss of later entries isn't noticed. Nor is any loss, if a character inside the note was changed too, or if the whole folder was replaced by an older copy.

@@ -157,6 +157,15 @@ test "a curie is reported in every unit" with scenarios {
   })
 }
 
+// 2⁻³³² is 1.142987e-100.
+test "an activity is shown down to 1e-100 Bq" with scenarios {
+  scenarios.run(main, autostart: false, () => {
+    _ = output_of("receive S X-1=1d 1Bq --reference 2020-01-01 --on 2020-01-01")
+    expect output_of("activity S --on 2020-11-28").ends_with(" 1.142987e-100\n")
+    expect output_of("activity S --on 2020-11-29").ends_with(" 0\n")
+  })
+}
+
 test "one source's activity, and why it's zero" with scenarios {
   with_round_numbers(() => {
     expect output_of("activity Q --on 2020-01-04") == """
@@ -290,6 +299,24 @@ test "whatever fails while the ledger is created, it can be used afterward" with
   })
 }
 
+// A 1 would tell the officer that nothing was recorded, which isn't known here.
+test "a failing disk is never taken for a refusal or a confirmation" with scenarios {
+  fault = each(scenarios.DiskFault.full, :error, :error_after(1))
+  with_ledger(() => {
+    scenarios.set_disk_fault(fault)
+    result = run_command(Action.dispose.arguments)
+    scenarios.set_disk_fault(:ok)
+    expect result.exit_code == 3 and result.stdout == ""
+  })
+}
+
+test "a ledger whose folder can't be made is a storage error" with scenarios {
+  scenarios.run(main, autostart: false, () => {
+    write_file("ledger", "not a folder")
+    expect run_command(receive_a).exit_code == 3
+  })
+}
+
 const b_line = "2020-01-01 received B: H-3=12.32y, 1Bq on 2020-01-01\n"
 const note_path = "ledger/journal.end"
 
@@ -313,6 +340,19 @@ test "a journal that was cut short is refused while its note is whole" with scen
   with_cut_journal(() => {
     result = run_command(each("history", "activity --on 2021-01-01", "dispose A --on 2021-01-01"))
     expect result.exit_code == 3 and result.stdout == "" and result.stderr.contains("cut short")
+  })
+}
+
+test "a ledger that has lost both log files, or nearly all of them, isn't started afresh"
+    with scenarios {
+  with_ledger(() => {
+    for path in ["ledger/journal.0", "ledger/journal.1"] {
+      size: Int? = each(none, 0, 16, 63)
+      if size is some(kept) { write_file(path, bytes_of(path)[..kept]) } else { remove_file(path) }
+    }
+
+    expect run_command(each("history", Action.receive.arguments))
+      == complaint(3, "the journal in ledger is missing or emptied; restore a backup")
   })
 }
 

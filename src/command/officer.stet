@@ -33,6 +33,8 @@ pub fn run() -> u8 {
       Refusal(refusal) => complain(:refused, reports.refusal_text(refusal))
       journal.Problem(:no_ledger) =>
         complain(:storage, "there's no ledger in {folder}; the first receipt creates one")
+      journal.Problem(:emptied) =>
+        complain(:storage, "the journal in {folder} is missing or emptied; restore a backup")
       journal.Problem(:unconfirmed) =>
         complain(:storage, "the disk didn't confirm the entry; see whether the history has it")
       error.Error(failure) => complain(:storage, failure.operator_message())

@@ -1,3 +1,4 @@
+import physics/chains { HalfLife }
 import ./samples { day, disposal, ledger_of, receipt, split }
 import ./shares { Weight }
 import ./sources { Ledger }
@@ -66,4 +67,20 @@ test "two half-lives for one nuclide have a slope each" {
   if edit revised is :receipt(details) { details.certificate.chain.parent.half_life.count = 12.3 }
   total = whole_inventory(ledger_of([receipt("A", 0, "H-3"), revised]), 100).total
   expect total.slopes.values().map(slope => slope.nuclide.half_life.count) == [12.32, 12.3]
+}
+
+fn tritium(id: Id, half_life: HalfLife) -> Entry {
+  var entry = receipt(id, 0, "H-3")
+  if edit entry is :receipt(details) { details.certificate.chain.parent.half_life = half_life }
+  entry
+}
+
+test "half-lives are told apart by their length, and not by how they're written" {
+  ledger = ledger_of([
+    tritium("A", HalfLife { count: 2.0, unit: :days }),
+    tritium("B", HalfLife { count: 48.0, unit: :hours }),
+    tritium("C", HalfLife { count: 2.0, unit: :years }),
+  ])
+  slopes = whole_inventory(ledger, 1).total.slopes.values()
+  expect slopes.map(slope => slope.nuclide.half_life.in_days()) == [2.0, 730.5]
 }

@@ -11,6 +11,9 @@ import ./sources { Ledger }
 
 const log_name = "journal"
 
+// Once a log has been created, one of its two files is at least this long, even with no records.
+const least_log_bytes = 64
+
 // `Run.append` is the only way into the log, and nothing here removes or replaces a file.
 claim never uses wal.write except [Run.append]
 
@@ -25,6 +28,7 @@ claim never uses files except [
 
 pub type Problem =
   | no_ledger
+  | emptied      // The log's files are missing or all but empty, though it was closed properly.
   | unconfirmed  // The disk didn't confirm the entry, which may or may not have been kept.
 
 // The ledger of one session that applies these entries in turn, or none if it refuses one.
@@ -61,11 +65,12 @@ type Run { ledger: Ledger = Ledger(), records: ProofOnly<List<List<u8>>> = proof
 // Rebuilds the ledger, and passes each entry to `visit` on the way.
 pub fn read(folder: Path, visit: fn(Entry)) -> Ledger {
   claim never uses files except [files.read, io.lock]
+  claim before wal.read(_, _, _) { io.lock returned _ }
 
   if not exists(folder) { fail Problem.no_ledger }
 
   _lock = io.lock("{folder}/", shared: true)
-  warn_if_length_is_unknown(folder)
+  check_note(folder)
   var run = Run {}
   wal.read(folder, log_name, saved => {
     entry = run.replay(saved) else return false
@@ -80,6 +85,7 @@ pub fn read(folder: Path, visit: fn(Entry)) -> Ledger {
 // ledger.
 pub fn record(folder: Path, entry: Entry) {
   claim if succeeds { Run.append(_, entry) returned _ }
+  claim before wal.run_writer(_, _) { wal.Writer.disable_checkpoints called }
 
   if not exists(folder) {
     // A refused entry mustn't leave an empty ledger behind, to be mistaken for the real one.
@@ -91,7 +97,7 @@ pub fn record(folder: Path, entry: Entry) {
 
   // The log has a lock of its own, but that turns a second run away, and this makes it wait.
   _lock = io.lock("{folder}/")
-  if exists(folder) { warn_if_length_is_unknown(folder) }
+  if exists(folder) { check_note(folder) }
   var run = Run {}
   var log = wal.open_existing(folder, log_name, saved => run.replay(saved) is not none)
   log.disable_checkpoints()
@@ -104,6 +110,10 @@ pub fn record(folder: Path, entry: Entry) {
 }
 
 fn Run.append(edit self, entry: Entry) {
+  claim before Ledger.apply(_, _) {
+    any wal.last_seq() returned latest { wal.wait_synced(latest) returned true }
+  }
+
   // Only an entry that the ledger accepted is written, and it's synced before this succeeds.
   claim before wal.write(_) { Ledger.apply(_, entry) returned _ }
   claim if succeeds {
@@ -142,19 +152,29 @@ fn Run.replay(edit self, saved: [u8]) -> Entry? {
   entry
 }
 
-// If any of the log's files is left, the log itself reports those that are missing.
+// If any of the log's files is left, the others are reported as lost.
 fn exists(folder: Path) -> Bool {
   ["0", "1", "end"].any(suffix => io.exists("{folder}/{log_name}.{suffix}"))
 }
 
-// The log compares its length with the note in journal.end, and silently skips that if the note is
-// missing or cut off. That can't be an error here: a crash can leave a sound journal with no note,
-// and removing it is how the officer accepts one that was cut short. Call this under the lock, or
-// it may see the first receipt before its note.
-fn warn_if_length_is_unknown(folder: Path) {
+// Covers the cases in which the log skips comparing its length with the note in journal.end. Call
+// this under the lock, or it may see the first receipt before its note.
+fn check_note(folder: Path) {
   path: Path = "{folder}/{log_name}.end"
   note = io.read(path) catch io.Error { reason: :missing, .. } { List<u8>() }
+
+  // This can't be an error. A crash can leave a sound journal with no note, and removing it is how
+  // the officer accepts one that was cut short.
   if note.trim().is_empty() or not note.ends_with("\n") {
     Log.line("warning: {path} is missing or incomplete, so the latest entries may have been lost")
+    return
+  }
+
+  // The log would take such files for a creation that didn't finish, and start again. But the note
+  // shows that it did finish.
+  if ["0", "1"].all(suffix => size_of("{folder}/{log_name}.{suffix}") < least_log_bytes) {
+    fail Problem.emptied
   }
 }
+
+fn size_of(path: Path) -> Int { io.stat(path)?.size else 0 }
