@@ -33,17 +33,24 @@ The last prints this. A sensitivity is the percentage by which the activity chan
 The code has three layers: src/physics, src/ledger and src/command.
 
 ## What's proved
-- A split's parts get exact fractions of the same material, in proportion to their weights, which add up to the source's. They take its place on the split's date, with no gap or overlap, and no other source changes.
-- Once a source is disposed of, it stays so, every split of it is refused, and each of its nuclides measures zero on every later date.
-- An entry is accepted exactly when its new ids are unused, its source is there to split or dispose of, and a receipt's activity passes a range check. A refused entry changes no source.
-- Recording an entry succeeds only after the ledger has accepted it and the log has reported it synced. An entry's bytes decode to the same entry.
-- A one-member chain's activity is computed as exactly A₀ × exp(−ln 2 × t / T), in floating point.
+- **Entries.** An entry is accepted exactly when its new ids are unused, its source is there to split or dispose of, and a receipt's parent comes to at most 1e40 Bq on arrival. A refused entry changes no source.
+- **Receipts and disposals.** A receipt adds one source, which holds all of its material from its date. A disposal marks one source as disposed of on its date. Neither changes any other source.
+- **Splits.** The parts get exact fractions of the same material, in proportion to their weights, which add up to the source's. They take its place on the split's date, with no gap or overlap, and no other source changes.
+- **Zeros.** Once a source is disposed of, it stays so, and every split of it is refused. Each of a source's nuclides measures zero after its disposal, from its split on, and before it was held.
+- **The past.** An entry changes no source's activities or sensitivities on any date before its own, and the sources that it adds measure zero then.
+- **Activities.** A chain's parent, and so a one-member chain, is computed as exactly A₀ × exp(−ln 2 × t / T), in floating point. A held source's total is the sum of its fraction of each member's activity, with daughters from the reference date or the arrival, whichever is earlier. If its chain names no nuclide twice, it has that fraction under each one's name.
+- **Recording.** An entry is confirmed only after the ledger has accepted it and the log has reported it synced. A command writes at most one record, and a report writes none. The program's own code never removes or replaces a file.
+- **Replay.** An entry's bytes decode to the same entry. A run's ledger is always what its records give, and a session's records give exactly that session's ledger.
+
+The proofs say nothing of a run that panics, and they rely on Stet's libraries. They begin at an entry that has been parsed, and end at one source's activities in becquerels, before those are added up or printed.
 
 ## What's only tested
-- The daughters' activities and the sensitivities. For chains of up to 20 members, with equal, close and distant half-lives, the printed digits are compared with 400-digit arithmetic.
-- Scaling activities by a part's fraction and adding them up, which round. In the tests, splits change totals by less than one part in 10¹².
-- That replaying the journal rebuilds the session's ledger, and that confirmed entries survive kills, power cuts, disk faults and simultaneous commands.
-- Reading the command line, converting units and printing the reports.
+- The daughters' activities and the sensitivities. For chains of up to 20 members, with equal, close and distant half-lives, the printed digits are compared with 400-digit arithmetic. So are those of sources that arrived before or after their reference date.
+- Turning a part's exact fraction into a float, and adding up the inventory, which round. In the tests, splits change totals by less than one part in 10¹². The whole program's activity reports are compared with a plain model's, on generated entries.
+- That each run is given all of the log's records, in order, and that confirmed entries survive kills, power cuts, disk faults and simultaneous commands. A ledger that the first version wrote still gives the same reports.
+- Every unit of activity and of time, against its definition. That includes turning a half-life into the days of T above.
+- Reading the command line, which refuses a chain that names a nuclide twice, and printing the reports.
+- The built-in chains, though not against a data table. A test fails if any figure changes, and each parent's half-life agrees within 5% with its specific activity, which is also from memory.
 
 ## What's checked on each run
 Each run checks the journal's checksums and the ledger's rules as it replays it, and refuses a damaged one. It also refuses a journal that was emptied, or has lost entries from its end, but only as far as the file journal.end can show that, which notes the length after each write:
