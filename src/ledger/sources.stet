@@ -171,6 +171,10 @@ pub fn Ledger.after(self, entry: Entry) -> Ledger? {
 }
 
 fn Ledger.receive(edit self, receipt: Receipt) {
+  claim every date: Date {
+    if date < receipt.date { holds_the_same(old self, self, date) }
+  }
+
   if @sources.has(receipt.id) { fail Refusal.id_in_use(receipt.id) }
   if not receipt.certificate.is_computable_on(receipt.date) {
     fail Refusal.too_long_before_reference(receipt.id)
@@ -187,6 +191,9 @@ fn Ledger.split(edit self, split: Split) {
   claim succeeds
     == (is_available(old self, split.id, split.date) and are_new(old self, split.parts))
   claim if succeeds { was_split(old self, self, split) } else { identical(self, old self) }
+  claim every date: Date {
+    if date < split.date { holds_the_same(old self, self, date) }
+  }
 
   whole = @available(split.id, split.date)
   @check_new_ids(split.parts)
@@ -196,6 +203,7 @@ fn Ledger.split(edit self, split: Split) {
   for i, part in split.parts {
     invariant @sources.size == start.size + i
     invariant every id, source in start { identical(@sources.get(id), some(source)) }
+    invariant every id, source in @sources { start.has(id) or source.since == split.date }
     invariant every j in i..split.parts.size { not @sources.has(split.parts[j].id) }
     invariant every j in 0..i {
       identical(
@@ -209,6 +217,10 @@ fn Ledger.split(edit self, split: Split) {
 }
 
 fn Ledger.dispose(edit self, disposal: Disposal) {
+  claim every date: Date {
+    if date < disposal.date { holds_the_same(old self, self, date) }
+  }
+
   _ = @available(disposal.id, disposal.date)
   @sources[disposal.id].fate = :disposed(disposal.date)
 }
