@@ -299,9 +299,10 @@ test "whatever fails while the ledger is created, it can be used afterward" with
   })
 }
 
-// A 1 would tell the officer that nothing was recorded, which isn't known here.
+// A 1 would tell the officer that nothing was recorded, which isn't known here. The third sync is
+// the entry's own.
 test "a failing disk is never taken for a refusal or a confirmation" with scenarios {
-  fault = each(scenarios.DiskFault.full, :error, :error_after(1))
+  fault = each(scenarios.DiskFault.full, :error, :error_after(1), :error_after(2))
   with_ledger(() => {
     scenarios.set_disk_fault(fault)
     result = run_command(Action.dispose.arguments)
