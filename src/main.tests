@@ -311,6 +311,18 @@ test "a failing disk is never taken for a refusal or a confirmation" with scenar
   })
 }
 
+test "an entry that was written just before a kill is kept once the history has shown it"
+    with scenarios {
+  with_ledger(() => {
+    kill_before_sync = "crash(Disk.sync_yielding, 1)"
+    _ = simulate(replay: kill_before_sync, () => run_command(Action.dispose.arguments))
+    both_lines = a_line + "2022-01-01 disposed of A\n"
+    expect output_of("history") == both_lines
+    scenarios.power_loss()
+    expect output_of("history") == both_lines
+  })
+}
+
 test "a ledger whose folder can't be made is a storage error" with scenarios {
   scenarios.run(main, autostart: false, () => {
     write_file("ledger", "not a folder")
