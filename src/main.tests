@@ -323,6 +323,18 @@ test "an entry that was written just before a kill is kept once the history has 
   })
 }
 
+test "whatever fails in a command, what's reported next survives a power cut" with scenarios {
+  set_time_limit(120s)
+  action = each(Action.receive, Action.split, Action.dispose)
+  report = each("history", Action.report.arguments)
+  with_ledger(() => {
+    _ = simulate(() => run_command(action.arguments))
+    shown = output_of(report)
+    scenarios.power_loss()
+    expect output_of(report) == shown
+  })
+}
+
 test "a ledger whose folder can't be made is a storage error" with scenarios {
   scenarios.run(main, autostart: false, () => {
     write_file("ledger", "not a folder")
