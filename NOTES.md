@@ -7,7 +7,7 @@
 - **Should a journal whose length can't be checked be refused?** Without a whole journal.end, a command warns and goes on. A crash can leave a sound ledger that way, and refusing it would lock the officer out of confirmed entries.
 
 ## Rules that must always hold
-1. Nothing that was confirmed is lost in a crash: an entry is in the journal, on disk, before it counts.
+1. Nothing that was confirmed is lost in a crash: an entry is in the journal, on disk, before it's confirmed or counts in a report.
 2. Replaying the journal gives the same inventory as the original session.
 3. A split divides every nuclide among the parts, with nothing gained or lost on any date.
 4. A disposed source reports zero on every date after its disposal, and can't be split.

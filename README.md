@@ -28,7 +28,7 @@ The last prints this. A sensitivity is the percentage by which the activity chan
       sources receive G1 Mo-99=65.94h,Tc-99m=6.007h@87.6% 2Ci --reference 2027-01-08 --on 2027-01-05
 
 - **The ledger** is the folder ./ledger, or the one that `--ledger FOLDER` names. The first receipt creates it. To back it up, copy the whole folder while no command is running.
-- **Exit codes** are 1 if the ledger refuses the command, 2 for a mistake in the command line, 3 if the ledger is missing or damaged or the disk fails, and 4 if the command was carried out but its output was lost. After a crash or a 3, `history` shows whether the entry was kept, and repeating it can't record it twice.
+- **Exit codes** are 1 if the ledger refuses the command, 2 for a mistake in the command line, 3 if the ledger is missing or damaged or the disk fails, and 4 if the command was carried out but its output was lost. After a crash or a 3, repeat the command, which is refused if the entry was kept. `history` shows that too, but a disk that has failed a write can show an entry and still lose it.
 
 The code has three layers: src/physics, src/ledger and src/command.
 
@@ -47,7 +47,7 @@ The proofs say nothing of a run that panics, and they rely on Stet's libraries. 
 ## What's only tested
 - The daughters' activities and the sensitivities. For chains of up to 20 members, with equal, close and distant half-lives, the printed digits are compared with 400-digit arithmetic. So are those of sources that arrived before or after their reference date.
 - Turning a part's exact fraction into a float, and adding up the inventory, which round. In the tests, splits change totals by less than one part in 10¹². The whole program's activity reports are compared with a plain model's, on generated entries.
-- That each run is given all of the log's records, in order, and that confirmed entries survive kills, power cuts, disk faults and simultaneous commands. A ledger that the first version wrote still gives the same reports.
+- That each run is given all of the log's records, in order, and that confirmed entries survive kills, power cuts, disk faults and simultaneous commands. What a report has shown survives a power cut too. A ledger that the first version wrote still gives the same reports.
 - Every unit of activity and of time, against its definition. That includes turning a half-life into the days of T above.
 - Reading the command line, which refuses a chain that names a nuclide twice, and printing the reports.
 - The built-in chains, though not against a data table. A test fails if any figure changes, and each parent's half-life agrees within 5% with its specific activity, which is also from memory.

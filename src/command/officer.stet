@@ -36,7 +36,7 @@ pub fn run() -> u8 {
       journal.Problem(:emptied) =>
         complain(:storage, "the journal in {folder} is missing or emptied; restore a backup")
       journal.Problem(:unconfirmed) =>
-        complain(:storage, "the disk didn't confirm the entry; see whether the history has it")
+        complain(:storage, "the disk didn't confirm the entry; repeat the command to be sure of it")
       error.Error(failure) => complain(:storage, failure.operator_message())
       io.Error(failure) => complain(:storage, "{failure}")
       system.FsError(failure) => complain(:storage, "the entry wasn't recorded: {failure}")

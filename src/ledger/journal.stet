@@ -21,6 +21,7 @@ claim never uses files except [
   files.read,
   io.make_folders,
   io.lock,
+  io.sync,
   wal.open_existing,
   wal.run_writer,
   Run.append,
@@ -64,13 +65,14 @@ type Run { ledger: Ledger = Ledger(), records: ProofOnly<List<List<u8>>> = proof
 
 // Rebuilds the ledger, and passes each entry to `visit` on the way.
 pub fn read(folder: Path, visit: fn(Entry)) -> Ledger {
-  claim never uses files except [files.read, io.lock]
+  claim never uses files except [files.read, io.lock, io.sync]
   claim before wal.read(_, _, _) { io.lock returned _ }
 
   if not exists(folder) { fail Problem.no_ledger }
 
   _lock = io.lock("{folder}/", shared: true)
   check_note(folder)
+  sync_log(folder)
   var run = Run {}
   wal.read(folder, log_name, saved => {
     entry = run.replay(saved) else return false
@@ -150,6 +152,17 @@ fn Run.replay(edit self, saved: [u8]) -> Entry? {
   @ledger.apply(entry) catch _ { return none }
   @records = proof_only(@records + [saved])
   entry
+}
+
+// A run that was killed may have left an entry that isn't synced, and once that's been reported,
+// a power cut mustn't take it back.
+fn sync_log(folder: Path) {
+  for suffix in ["0", "1"] {
+    io.sync("{folder}/{log_name}.{suffix}") catch e {
+      // A backup may be on a disk such as a DVD, which refuses to sync and has no need to.
+      if e.reason is not :read_only | :unsupported | :invalid { fail e }
+    }
+  }
 }
 
 // If any of the log's files is left, the others are reported as lost.

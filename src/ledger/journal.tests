@@ -54,6 +54,15 @@ test "only an accepted receipt creates a ledger" {
   expect not io.exists("lab")
 }
 
+test "a ledger can be read from a disk that has no sync, but not from one whose sync fails" {
+  record("lab", receipt("A", 0))
+  Disk.sync_yielding.answer_next(:failed(each(system.FsError.read_only, :unsupported, :invalid)))
+  expect read("lab", _ => {}) == ledger_of([receipt("A", 0)])
+
+  Disk.sync_yielding.answer_next(:failed(:other))
+  expect read("lab", _ => {}) fails io.Error { reason: :other, .. }
+}
+
 // Only a bug or a forger could write these, since their checksums are right.
 test "a journal is refused if a record is unreadable or breaks a rule" {
   record("lab", receipt("A", 0))
