@@ -311,10 +311,12 @@ test "a failing disk is never taken for a refusal or a confirmation" with scenar
   })
 }
 
+// This kills a command that has written its entry, as it begins to sync it.
+const kill_before_sync = "crash(Disk.sync_yielding, 1)"
+
 test "an entry that was written just before a kill is kept once the history has shown it"
     with scenarios {
   with_ledger(() => {
-    kill_before_sync = "crash(Disk.sync_yielding, 1)"
     _ = simulate(replay: kill_before_sync, () => run_command(Action.dispose.arguments))
     both_lines = a_line + "2022-01-01 disposed of A\n"
     expect output_of("history") == both_lines
@@ -343,6 +345,7 @@ test "a ledger whose folder can't be made is a storage error" with scenarios {
 }
 
 const b_line = "2020-01-01 received B: H-3=12.32y, 1Bq on 2020-01-01\n"
+const log_paths: List<Text> = ["ledger/journal.0", "ledger/journal.1"]
 const note_path = "ledger/journal.end"
 
 const no_note_warning =
@@ -371,7 +374,7 @@ test "a journal that was cut short is refused while its note is whole" with scen
 test "a ledger that has lost both log files, or nearly all of them, isn't started afresh"
     with scenarios {
   with_ledger(() => {
-    for path in ["ledger/journal.0", "ledger/journal.1"] {
+    for path in log_paths {
       size: Int? = each(none, 0, 16, 63)
       if size is some(kept) { write_file(path, bytes_of(path)[..kept]) } else { remove_file(path) }
     }
@@ -410,6 +413,28 @@ test "a note that was cut off or zeroed gets the same warning" with scenarios {
         expect run_command("history").stderr == no_note_warning
       }
     }
+  })
+}
+
+test "a note with a changed digit gets the same warning" with scenarios {
+  with_cut_journal(() => {
+    var note = bytes_of(note_path)
+    note[1] = if note[1] == '1' { '2' } else { '1' }
+    write_file(note_path, note)
+    expect run_command("history")
+      == CommandResult { stdout: a_line + b_line, stderr: no_note_warning }
+  })
+}
+
+test "log files from before a crash are refused beside a note from after it" with scenarios {
+  with_ledger(() => {
+    backup = log_paths.map(path => bytes_of(path))
+    _ = simulate(replay: kill_before_sync, () => run_command(Action.receive.arguments))
+    _ = output_of(Action.dispose.arguments)
+    for i, path in log_paths { write_file(path, backup[i]) }
+
+    result = run_command(each("history", Action.dispose.arguments))
+    expect result.exit_code == 3 and result.stdout == "" and result.stderr.contains("cut short")
   })
 }
 
