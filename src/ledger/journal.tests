@@ -1,11 +1,11 @@
 import error
-import system { FakeDisk }
+import system { FakeDisk, FakeLog }
 import ./sources
 import ./entries { Id }
 import ./samples { disposal, ledger_of, receipt, split }
 import ./shares { Weight }
 
-with Fs, Disk, FileInfo, FileControl = FakeDisk.new()
+with Fs, Disk, FileInfo, FileControl = FakeDisk.new(), Log = FakeLog.new()
 
 // With so few ids, entries often name the same source, and many are refused.
 type Name = a | b | c | d | e
@@ -75,4 +75,74 @@ test "a journal is refused if a record is unreadable or breaks a rule" {
 
   expect read("lab", _ => {}) fails error.Error { cause: :damaged, .. }
   expect record("lab", receipt("C", 0)) fails error.Error { cause: :damaged, .. }
+}
+
+// What can happen to one of a ledger's files.
+type Damage = nothing | removed | cut(at: u16) | changed(at: u16, bit: Bit)
+type Bit = Int where 0 <= it <= 7
+
+// For each receipt after the first, whether its run ended without closing the log.
+type Crashes = List<Bool> where it.size <= 5
+
+fn damage_file(path: Path, damage: Damage) {
+  var contents = io.read(path)
+
+  // The zeros at a log's end are only room to grow.
+  used = (contents.find_last_where(byte => byte != 0) else panic("no file is blank")) + 1
+  match damage {
+    :nothing => {}
+    :removed => return io.remove(path)
+    :cut(at) => contents.truncate(Int(at) % used)
+    :changed(at, bit) => contents[Int(at) % used] ^= u8(1) << bit
+  }
+
+  io.save(path, contents)
+}
+
+fn has_warned() -> Bool { Log.lines.any(line => line.starts_with("warning")) }
+
+// The note itself is never an older copy, since nothing could tell that from an older ledger.
+test "no damage or partial restore loses a confirmed entry without a refusal or a warning" (
+  crashes: Crashes,
+  versions: [u8; 2],
+  damages: [Damage; 3],
+  is_written_to: Bool,
+) {
+  paths: [Path; 3] = ["lab/journal.0", "lab/journal.1", "lab/journal.end"]
+  var confirmed: List<Entry> = [receipt("first", 0)]
+  record("lab", confirmed[0])
+  var backups = List<List<List<u8>>>()
+  for i, is_crash in crashes {
+    backups.push(paths.map(path => io.read(path)))
+    entry = receipt("{i}", 0)
+    if is_crash {
+      var log = wal.open_blocking("lab", log_name, _ => true)
+      log.append(bytes.encode(entry))
+      wal.ended(log)
+    } else {
+      record("lab", entry)
+      confirmed.push(entry)
+    }
+  }
+
+  _ = read("lab", _ => {})
+  expect not has_warned()
+
+  for file, version in versions {
+    backup = backups.get(Int(version) % (backups.size + 1)) else continue
+    io.save(paths[file], backup[file])
+  }
+
+  for file, damage in damages { damage_file(paths[file], damage) }
+  if damages.all(damage => damage is :removed) { return }  // There's no ledger left.
+
+  var found = List<Entry>()
+  {
+    if is_written_to { record("lab", receipt("last", 0)) }
+    _ = read("lab", entry => found.push(entry))
+  } catch _ {
+    return
+  }
+
+  expect has_warned() or confirmed.all(entry => found.has(entry))
 }
