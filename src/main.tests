@@ -349,7 +349,7 @@ const log_paths: List<Text> = ["ledger/journal.0", "ledger/journal.1"]
 const note_path = "ledger/journal.end"
 
 const no_note_warning =
-  "warning: ledger/journal.end is missing or incomplete, so the latest entries may have been lost\n"
+  "warning: ledger/journal.end is missing or damaged, so the latest entries may have been lost\n"
 
 fn bytes_of(path: Str) -> List<u8> { read_file_bytes(path) else panic("the ledger has this file") }
 
@@ -379,6 +379,14 @@ test "a ledger that has lost both log files, or nearly all of them, isn't starte
       if size is some(kept) { write_file(path, bytes_of(path)[..kept]) } else { remove_file(path) }
     }
 
+    expect run_command(each("history", Action.receive.arguments))
+      == complaint(3, "the journal in ledger is missing or emptied; restore a backup")
+  })
+}
+
+test "reports and entries alike are refused if one log file is missing" with scenarios {
+  with_ledger(() => {
+    remove_file(log_paths[each(0, 1)])
     expect run_command(each("history", Action.receive.arguments))
       == complaint(3, "the journal in ledger is missing or emptied; restore a backup")
   })

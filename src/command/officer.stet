@@ -35,6 +35,8 @@ pub fn run() -> u8 {
         complain(:storage, "there's no ledger in {folder}; the first receipt creates one")
       journal.Problem(:emptied) =>
         complain(:storage, "the journal in {folder} is missing or emptied; restore a backup")
+      journal.Problem(:cut_short) =>
+        complain(:storage, "the journal in {folder} is cut short; restore a whole backup")
       journal.Problem(:unconfirmed) =>
         complain(:storage, "the disk didn't confirm the entry; repeat the command to be sure of it")
       error.Error(failure) => complain(:storage, failure.operator_message())

@@ -3,6 +3,7 @@
 pub module
 
 import bytes
+import crc
 import io
 import tasks
 import server/wal
@@ -29,7 +30,8 @@ claim never uses files except [
 
 pub type Problem =
   | no_ledger
-  | emptied      // The log's files are missing or all but empty, though it was closed properly.
+  | emptied      // A file of the log is missing, or both are all but empty, though it has a note.
+  | cut_short    // It has fewer entries than when it was last closed.
   | unconfirmed  // The disk didn't confirm the entry, which may or may not have been kept.
 
 // The ledger of one session that applies these entries in turn, or none if it refuses one.
@@ -157,37 +159,64 @@ fn Run.replay(edit self, saved: [u8]) -> Entry? {
 // A run that was killed may have left an entry that isn't synced, and once that's been reported,
 // a power cut mustn't take it back.
 fn sync_log(folder: Path) {
-  for suffix in ["0", "1"] {
-    io.sync("{folder}/{log_name}.{suffix}") catch e {
+  for path in log_paths(folder) {
+    io.sync(path) catch e {
       // A backup may be on a disk such as a DVD, which refuses to sync and has no need to.
       if e.reason is not :read_only | :unsupported | :invalid { fail e }
     }
   }
 }
 
+fn log_paths(folder: Path) -> [Path; 2] { ["{folder}/{log_name}.0", "{folder}/{log_name}.1"] }
+fn note_path(folder: Path) -> Path { "{folder}/{log_name}.end" }
+
 // If any of the log's files is left, the others are reported as lost.
 fn exists(folder: Path) -> Bool {
-  ["0", "1", "end"].any(suffix => io.exists("{folder}/{log_name}.{suffix}"))
+  log_paths(folder).any(path => io.exists(path)) or io.exists(note_path(folder))
 }
 
-// Covers the cases in which the log skips comparing its length with the note in journal.end. Call
-// this under the lock, or it may see the first receipt before its note.
+// Fails if the log has fewer entries than its note counts, before opening it can repair anything.
+// The log has such a check too, but skips it for a note that's damaged, or that was written after a
+// crash when the log's files weren't. Call this under the lock, or it may see the first receipt
+// before its note.
 fn check_note(folder: Path) {
-  path: Path = "{folder}/{log_name}.end"
-  note = io.read(path) catch io.Error { reason: :missing, .. } { List<u8>() }
-
   // This can't be an error. A crash can leave a sound journal with no note, and removing it is how
   // the officer accepts one that was cut short.
-  if note.trim().is_empty() or not note.ends_with("\n") {
-    Log.line("warning: {path} is missing or incomplete, so the latest entries may have been lost")
+  noted = noted_entries(folder) else {
+    Log.line(
+      "warning: {note_path(folder)} is missing or damaged, so the latest entries may have been lost"
+    )
     return
   }
 
   // The log would take such files for a creation that didn't finish, and start again. But the note
   // shows that it did finish.
-  if ["0", "1"].all(suffix => size_of("{folder}/{log_name}.{suffix}") < least_log_bytes) {
-    fail Problem.emptied
-  }
+  sizes = log_paths(folder).filter_map(path => io.stat(path)?.size)
+  if sizes.size < 2 or sizes.all(size => size < least_log_bytes) { fail Problem.emptied }
+
+  var found = 0
+  wal.read(folder, log_name, _ => {
+    found += 1
+    true
+  })
+
+  if found < noted { fail Problem.cut_short }
 }
 
-fn size_of(path: Path) -> Int { io.stat(path)?.size else 0 }
+// How many entries the log had when it was last closed, or none if its note isn't whole.
+fn noted_entries(folder: Path) -> Int? {
+  parse_note(io.read(note_path(folder)) catch io.Error { reason: :missing, .. } { return none })
+}
+
+// server/wal doesn't document its note. It's a line of numbers, of which the first is the CRC-32C
+// of the rest, and the third is one more than the count of records. The end of an earlier, longer
+// note may follow.
+fn parse_note(note: [u8]) -> Int? {
+  (line, some(_)) = note.trim_start().cut('\n') else return none
+  (checksum, some(numbers)) = line.cut(' ') else return none
+  if checksum.parse_digits(10) != Int(crc.crc32c(0, numbers)) { return none }
+  (try (try numbers.split(' ').get(1)).parse_digits(10)) - 1
+}
+
+expect parse_note("\n93533912 482 5 1 15\n5\n") == 4
+expect parse_note("\n93533912 482 4 1 15\n") is none
