@@ -446,6 +446,18 @@ test "log files from before a crash are refused beside a note from after it" wit
   })
 }
 
+test "a journal that's cut short after a power cut is refused" with scenarios {
+  with_ledger(() => {
+    _ = output_of("receive LAST H-3 1Bq --reference 2020-01-01 --on 2020-01-01")
+    scenarios.power_loss()
+    expect run_command("history").stderr == ""
+
+    write_file(log_paths[0], bytes_of(log_paths[0]).cut_bytes("LAST").0)
+    expect run_command("history")
+      == complaint(3, "the journal in ledger is cut short; restore a whole backup")
+  })
+}
+
 // The first version of the program wrote this ledger, and printed these reports. Don't write it
 // again with a later one: the point is that the ledgers which laboratories have still mean the
 // same.
