@@ -458,6 +458,21 @@ test "a journal that's cut short after a power cut is refused" with scenarios {
   })
 }
 
+test "whatever fails, an entry that's confirmed with no warning can't be lost unnoticed"
+    with scenarios {
+  set_time_limit(120s)
+  with_ledger(() => {
+    backup = log_paths.map(path => bytes_of(path))
+    result = simulate(() => run_command(Action.dispose.arguments))
+    if result.stdout == "" or result.stderr.contains("warning") { return }
+    scenarios.power_loss()
+    expect run_command("history") == CommandResult { stdout: a_line + result.stdout }
+
+    for i, path in log_paths { write_file(path, backup[i]) }
+    expect run_command("history").exit_code == 3
+  })
+}
+
 // The first version of the program wrote this ledger, and printed these reports. Don't write it
 // again with a later one: the point is that the ledgers which laboratories have still mean the
 // same.
