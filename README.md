@@ -55,4 +55,4 @@ The proofs say nothing of a run that panics, and they rely on Stet's libraries. 
 ## What's checked on each run
 Each run checks the journal's checksums and the ledger's rules as it replays it, and refuses a damaged one. It also refuses a journal that was emptied, or has lost entries from its end, but only as far as the file journal.end can show that, which notes the length after each write:
 - If journal.end is missing or damaged, the command warns on standard error, and goes on with the entries before any cut or damage at the journal's end. Compare `history` with your records before you record anything, since that writes a new note and ends the warnings.
-- If journal.end is out of date, as it can be after a crash or a disk fault, the loss of later entries isn't noticed. Nor is it if the whole folder was replaced by an older copy.
+- An entry is noted before it's confirmed, and the command warns if the disk fails to save the note. The loss of an entry that was never noted isn't noticed. Nor is any loss if journal.end was replaced by an older copy too, as when the whole folder is.

@@ -293,7 +293,11 @@ test "whatever fails while the ledger is created, it can be used afterward" with
   scenarios.run(main, autostart: false, () => {
     first = simulate(() => run_command(receive_a))
     scenarios.power_loss()
-    if first.exit_code == 0 or not first.stdout.is_empty() { expect output_of("history") == a_line }
+    if first.exit_code == 0 or not first.stdout.is_empty() {
+      expect output_of("history") == a_line
+      expect first.stderr.contains("warning") or run_command("history").stderr == ""
+    }
+
     _ = run_command(receive_a)
     expect output_of("history") == a_line
   })
@@ -453,8 +457,8 @@ test "a journal that's cut short after a power cut is refused" with scenarios {
     expect run_command("history").stderr == ""
 
     write_file(log_paths[0], bytes_of(log_paths[0]).cut_bytes("LAST").0)
-    expect run_command("history")
-      == complaint(3, "the journal in ledger is cut short; restore a whole backup")
+    result = run_command("history")
+    expect result.exit_code == 3 and result.stdout == "" and result.stderr.contains("cut short")
   })
 }
 

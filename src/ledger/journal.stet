@@ -102,14 +102,26 @@ pub fn record(folder: Path, entry: Entry) {
   // The log has a lock of its own, but that turns a second run away, and this makes it wait.
   _lock = io.lock("{folder}/")
   if exists(folder) { check_note(folder) }
-  var run = Run {}
-  var log = wal.open_existing(folder, log_name, saved => run.replay(saved) is not none)
+  var run = Run {}, earlier = 0
+  var log = wal.open_existing(folder, log_name, saved => {
+    earlier += 1
+    run.replay(saved) is not none
+  })
+
   log.disable_checkpoints()
 
   // A BlockingLog would be simpler, but only this writer notes the log's length as it closes, which
   // is how a copy that was cut short gets noticed.
   with wal.Wal = edit log {
     tasks.cancel_when(() => run.append(entry), () => wal.run_writer(_ => false, _ => false))
+  }
+
+  // The entry is safe by now, so this can't be an error.
+  is_noted = sync_note(folder, earlier + 1) catch _ { false }
+  if not is_noted {
+    Log.line(
+      "warning: {note_path(folder)} wasn't saved, so a loss of this entry might not be noticed"
+    )
   }
 }
 
@@ -201,6 +213,14 @@ fn check_note(folder: Path) {
   })
 
   if found < noted { fail Problem.cut_short }
+}
+
+// The log doesn't sync its note, or say if it failed to write it. Returns whether the note on disk
+// counts this many entries.
+fn sync_note(folder: Path, entries: Int) -> Bool {
+  io.sync(note_path(folder))
+  io.sync(folder)
+  noted_entries(folder) == entries
 }
 
 // How many entries the log had when it was last closed, or none if its note isn't whole.
