@@ -77,20 +77,37 @@ test "a journal is refused if a record is unreadable or breaks a rule" {
   expect record("lab", receipt("C", 0)) fails error.Error { cause: :damaged, .. }
 }
 
-// What can happen to one of a ledger's files.
-type Damage = nothing | removed | cut(at: u16) | changed(at: u16, bit: Bit)
+// What can happen to a ledger's files. The note is never an older copy, since nothing could tell
+// that from an older ledger.
+type Mishap =
+  | logs_restored(version: u8)
+  | log_restored(LogFile, version: u8)
+  | log_damaged(LogFile, Damage)
+  | note_damaged(Damage)
+
+type Mishaps = List<Mishap> where it.size <= 5
+type LogFile = Int where 0 <= it <= 1
+type Damage = removed | cut(at: u16) | changed(at: u16, Bit)
 type Bit = Int where 0 <= it <= 7
 
-// For each receipt after the first, whether its run ended without closing the log.
+// For each receipt after the first, whether its run was killed before it synced the entry.
 type Crashes = List<Bool> where it.size <= 5
 
+type Backup = List<List<u8>>
+
+fn back_up() -> Backup { log_paths("lab").map(path => io.read(path)) }
+
+fn restore(file: LogFile, backups: [Backup], version: u8) {
+  io.save(log_paths("lab")[file], backups[Int(version) % backups.size][file])
+}
+
 fn damage_file(path: Path, damage: Damage) {
+  if not io.exists(path) { return }
   var contents = io.read(path)
 
   // The zeros at a log's end are only room to grow.
-  used = (contents.find_last_where(byte => byte != 0) else panic("no file is blank")) + 1
+  used = (contents.find_last_where(byte => byte != 0) else return) + 1
   match damage {
-    :nothing => {}
     :removed => return io.remove(path)
     :cut(at) => contents.truncate(Int(at) % used)
     :changed(at, bit) => contents[Int(at) % used] ^= u8(1) << bit
@@ -101,40 +118,41 @@ fn damage_file(path: Path, damage: Damage) {
 
 fn has_warned() -> Bool { Log.lines.any(line => line.starts_with("warning")) }
 
-// The note itself is never an older copy, since nothing could tell that from an older ledger.
 test "no damage or partial restore loses a confirmed entry without a refusal or a warning" (
   crashes: Crashes,
-  versions: [u8; 2],
-  damages: [Damage; 3],
+  mishaps: Mishaps,
   is_written_to: Bool,
 ) {
-  paths: [Path; 3] = ["lab/journal.0", "lab/journal.1", "lab/journal.end"]
   var confirmed: List<Entry> = [receipt("first", 0)]
   record("lab", confirmed[0])
-  var backups = List<List<List<u8>>>()
+  var backups: List<Backup> = [back_up()]
   for i, is_crash in crashes {
-    backups.push(paths.map(path => io.read(path)))
     entry = receipt("{i}", 0)
     if is_crash {
-      var log = wal.open_blocking("lab", log_name, _ => true)
-      log.append(bytes.encode(entry))
-      wal.ended(log)
+      var log = wal.open_existing("lab", log_name, _ => true)
+      with wal.Wal = edit log { _ = wal.write(bytes.encode(entry)) }
+      wal.crashed(log)
     } else {
       record("lab", entry)
       confirmed.push(entry)
     }
+
+    backups.push(back_up())
   }
 
   _ = read("lab", _ => {})
   expect not has_warned()
 
-  for file, version in versions {
-    backup = backups.get(Int(version) % (backups.size + 1)) else continue
-    io.save(paths[file], backup[file])
+  for mishap in mishaps {
+    match mishap {
+      :logs_restored(version) => for file in 0..2 { restore(file, backups, version) }
+      :log_restored(file, version) => restore(file, backups, version)
+      :log_damaged(file, damage) => damage_file(log_paths("lab")[file], damage)
+      :note_damaged(damage) => damage_file(note_path("lab"), damage)
+    }
   }
 
-  for file, damage in damages { damage_file(paths[file], damage) }
-  if damages.all(damage => damage is :removed) { return }  // There's no ledger left.
+  if io.list_names("lab").is_empty() { return }  // There's no ledger left.
 
   var found = List<Entry>()
   {
