@@ -84,3 +84,11 @@ test "half-lives are told apart by their length, and not by how they're written"
   slopes = whole_inventory(ledger, 1).total.slopes.values()
   expect slopes.map(slope => slope.nuclide.half_life.in_days()) == [2.0, 730.5]
 }
+
+test "an hour and 60 minutes are one half-life" {
+  ledger = ledger_of([
+    tritium("A", HalfLife { count: 1.0, unit: :hours }),
+    tritium("B", HalfLife { count: 60.0, unit: :minutes }),
+  ])
+  expect whole_inventory(ledger, 1).total.slopes.size == 1
+}
