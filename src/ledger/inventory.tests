@@ -1,4 +1,4 @@
-import physics/chains { HalfLife }
+import physics/chains { HalfLife, TimeUnit }
 import ./samples { day, disposal, ledger_of, receipt, split }
 import ./shares { Weight }
 import ./sources { Ledger }
@@ -91,4 +91,40 @@ test "an hour and 60 minutes are one half-life" {
     tritium("B", HalfLife { count: 60.0, unit: :minutes }),
   ])
   expect whole_inventory(ledger, 1).total.slopes.size == 1
+}
+
+type Digits = Int where 1 <= it <= 999_999_999
+type Places = Int where 0 <= it <= 12
+
+// Reads a decimal, as the command line does.
+fn written(digits: Int, places: Places, unit: TimeUnit) -> HalfLife {
+  HalfLife { count: "{digits}e-{places}".to_float() else panic("it's a number"), unit }
+}
+
+test "half-lives share a slope exactly when they're equal, whatever their units" (
+  digits: Digits,
+  places: Places,
+) {
+  // Each has a unit, a smaller one, and how many of those make a hundred of the first.
+  conversions: List<(TimeUnit, TimeUnit, Int)> = [
+    (:years, :days, 36_525),
+    (:years, :hours, 876_600),
+    (:days, :hours, 2400),
+    (:days, :minutes, 144_000),
+    (:hours, :minutes, 6000),
+    (:hours, :seconds, 360_000),
+    (:minutes, :seconds, 6000),
+    (:seconds, :milliseconds, 100_000),
+    (:milliseconds, :microseconds, 100_000),
+  ]
+
+  for (unit, smaller, per_hundred) in conversions {
+    ledger = ledger_of([
+      tritium("A", written(digits * 100, places, unit)),
+      tritium("same", written(digits * per_hundred, places, smaller)),
+      tritium("longer", written((digits + 1) * 100, places, unit)),
+    ])
+    slopes = whole_inventory(ledger, 0).total.slopes.values()
+    expect slopes.map(slope => slope.nuclide.half_life.unit) == [unit, unit]
+  }
 }
