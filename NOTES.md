@@ -21,7 +21,7 @@
 - A split has two parts or more, and uses the source up: from that date it reports zero, and its parts report their shares.
 - Entries may be recorded out of date order, but a split or a disposal can't be dated before its source was held. A source that was split or disposed of takes no further entry, whatever the date.
 - An id is one word, is case-sensitive, and is never used again, even after a disposal.
-- A receipt keeps the half-lives that it was recorded with. If receipts give one nuclide different half-lives, the inventory has one total for it, and a sensitivity to each.
+- A receipt keeps the half-lives that it was recorded with. If receipts give one nuclide different half-lives, the inventory has one total for it, and a sensitivity to each. The same length in another unit isn't a different one.
 - A chain is one line of descent, with up to 20 different nuclides. Decays that branch off it aren't followed.
 - An activity in Bq, whether certified or on arrival, can't exceed 1e40. A certified one can't be under 1e-40, and a half-life's number has the same range.
 - Reports have seven significant digits. An activity under 1e-100 Bq is shown as 0, and has no sensitivity.

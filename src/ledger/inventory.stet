@@ -1,6 +1,7 @@
 // What a source, or a set of them, holds on a date.
 pub module
 
+import printf
 import time { Date }
 import physics/chains { Name, Nuclide }
 import ./entries { Entry, Id, Receipt }
@@ -13,17 +14,19 @@ pub type Detail = activities | sensitivities
 pub data Slope { nuclide: Nuclide, becquerels: F64 }
 
 // Receipts can give one nuclide different half-lives, and each of those has its own slope.
-pub data HalfLifeKey { name: Name, days_as_bits: u64 }
+pub data HalfLifeKey { name: Name, seconds: Text }
+
+// A half-life is a decimal number of seconds in any unit, and fifteen digits give that back without
+// the rounding of its conversion. So 1h and 60min have the same key.
+fn key_of(nuclide: Nuclide) -> HalfLifeKey {
+  seconds = nuclide.half_life.count * nuclide.half_life.unit.in_seconds
+  HalfLifeKey { name: nuclide.name, seconds: printf.format_double(seconds, 'g', 15) }
+}
 
 // An activity, with a slope for each half-life that it depends on.
 pub data Reading { becquerels: F64 = 0.0, slopes: Map<HalfLifeKey, Slope> = Map() }
 
-fn Reading.add_slope(edit self, slope: Slope) {
-  key = HalfLifeKey {
-    name: slope.nuclide.name,
-    days_as_bits: slope.nuclide.half_life.in_days().bits(),
-  }
-
+fn Reading.add_slope(edit self, key: HalfLifeKey, slope: Slope) {
   @slopes.get_or_insert(key, Slope { ..slope, becquerels: 0.0 }).becquerels += slope.becquerels
 }
 
@@ -31,7 +34,7 @@ fn Reading.add(edit self, other: Reading) {
   claim identical(@becquerels, old @becquerels + other.becquerels)
 
   @becquerels += other.becquerels
-  for _, slope in other.slopes { @add_slope(slope) }
+  for key, slope in other.slopes { @add_slope(key, slope) }
 }
 
 pub data Holding { by_nuclide: Map<Name, Reading> = Map(), total: Reading = Reading {} }
@@ -109,6 +112,7 @@ fn measure_share(receipt: Receipt, share: F64, date: Date, detail: Detail) -> Ho
     :sensitivities => certificate.slopes(pure_on, date)
   }
 
+  keys = members[..slopes.size].map(member => key_of(member))
   var holding = Holding {}
   activities = certificate.activities(pure_on, date)
   for member, activity in activities {
@@ -122,7 +126,8 @@ fn measure_share(receipt: Receipt, share: F64, date: Date, detail: Detail) -> Ho
 
     // A member doesn't depend on those that come after it.
     for ancestor, by_member in slopes.first_items(member + 1) {
-      reading.add_slope(Slope { nuclide: members[ancestor], becquerels: share * by_member[member] })
+      slope = Slope { nuclide: members[ancestor], becquerels: share * by_member[member] }
+      reading.add_slope(keys[ancestor], slope)
     }
 
     holding.add_reading(members[member].name, reading)
