@@ -89,6 +89,8 @@ pub fn read(folder: Path, visit: fn(Entry)) -> Ledger {
 // ledger.
 pub fn record(folder: Path, entry: Entry) {
   claim if succeeds { Run.append(_, entry) returned _ }
+  claim Run.append.calls.size <= 1
+  claim before wal.open_existing(_, _, _) { io.lock returned _ }
   claim before wal.run_writer(_, _) { wal.Writer.disable_checkpoints called }
 
   if not exists(folder) {

@@ -52,6 +52,9 @@ pub data Chain { parent: Nuclide, daughters: Daughters = [] }
 pub type Daughters = List<Daughter> where it.size < max_members
 
 pub fn Chain.members(self) -> List<Nuclide> {
+  claim result.size == 1 + @daughters.size and identical(result[0], @parent)
+  claim every i, daughter in @daughters { identical(result[i + 1], daughter.nuclide) }
+
   [@parent] + @daughters.map(daughter => daughter.nuclide)
 }
 
