@@ -4,7 +4,10 @@
 - **Does a source count on the day of its disposal?** The spec says zero on every date *after* it, so it still counts on that day. That errs toward reporting too much.
 - **What do the daughters hold on the reference date?** A certificate gives one activity, so it's taken as the parent's, with no daughters yet. A source that was already old when it was certified has more of a slow daughter (Pb-210 under Ra-226) than is reported.
 - **How is a wrong entry corrected?** The spec has no way, so there's none: an entry is permanent. Dates aren't compared with today's, so a future one is accepted.
-- **Should a journal whose length can't be checked be refused?** Without a whole journal.end, a command warns and goes on. A crash can leave a sound ledger that way, and refusing it would lock the officer out of confirmed entries.
+- **Should a journal whose length can't be checked be refused?** Without a whole journal.end, a command warns and goes on. A crash can leave a sound ledger that way, and refusing it would lock the officer out of confirmed entries. The next entry ends the warnings, and can even if it's refused. The alternative is a command with which the officer accepts the journal as it is.
+- **Should an older copy of the whole ledger be noticed?** It isn't, since nothing is kept outside its folder. That would take a count of entries kept somewhere else.
+- **Are ids that look alike the same id?** They're compared character by character. So one that's pasted with an invisible character, or with ä as two characters, is a new id, and the same source could be received twice. The alternative is to refuse such ids in new entries.
+- **Which nuclear data should the built-in chains follow?** Their figures are from memory, and each receipt keeps them for good. They need checking against the laboratory's table before real use.
 
 ## Rules that must always hold
 1. Nothing that was confirmed is lost in a crash: an entry is in the journal, on disk, before it's confirmed or counts in a report.

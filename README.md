@@ -47,12 +47,13 @@ The proofs say nothing of a run that panics, and they rely on Stet's libraries. 
 ## What's only tested
 - The daughters' activities and the sensitivities. For chains of up to 20 members, with equal, close and distant half-lives, the printed digits are compared with 400-digit arithmetic. So are those of sources that arrived before or after their reference date.
 - Turning a part's exact fraction into a float, and adding up the inventory, which round. In the tests, splits change totals by less than one part in 10¹². The whole program's activity reports are compared with a plain model's, on generated entries.
-- That each run is given all of the log's records, in order, and that confirmed entries survive kills, power cuts, disk faults and simultaneous commands. What a report has shown survives a power cut too. A ledger that the first version wrote still gives the same reports.
+- That each run is given all of the log's records, in order, and that confirmed entries survive kills, power cuts, disk faults and simultaneous commands. So does what a report has shown, unless the disk had failed a write. That the checks below notice damage and partial restores. A ledger that the first version wrote still gives the same reports.
 - Every unit of activity and of time, against its definition. That includes turning a half-life into the days of T above.
 - Reading the command line, which refuses a chain that names a nuclide twice, and printing the reports.
 - The built-in chains, though not against a data table. A test fails if any figure changes, and each parent's half-life agrees within 5% with its specific activity, which is also from memory.
 
 ## What's checked on each run
 Each run checks the journal's checksums and the ledger's rules as it replays it, and refuses a damaged one. It also refuses a journal that was emptied, or has lost entries from its end, but only as far as the file journal.end can show that, which notes the length after each write:
-- If journal.end is missing or damaged, the command warns on standard error, and goes on with the entries before any cut or damage at the journal's end. Compare `history` with your records before you record anything, since that writes a new note and ends the warnings.
+- If journal.end is missing or damaged, the command warns on standard error, and goes on with the entries before any cut or damage at the journal's end. Compare `history` with your records before you try to record anything, since that ends the warnings by writing a new note. Even an entry that's refused can do so.
 - An entry is noted before it's confirmed, and the command warns if the disk fails to save the note. The loss of an entry that was never noted isn't noticed. Nor is any loss if journal.end was replaced by an older copy too, as when the whole folder is.
+- If there's no backup of a journal that was cut short, remove journal.end to go on with the entries that are left.
