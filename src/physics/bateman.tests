@@ -55,3 +55,8 @@ test "no daughter is negative, or hotter than its parent began" (parent: i8, dau
   activity = last_activity(powers.map(power => (3.0).powi(power)))
   expect 0.0 <= activity <= 1.0 + 1e-12
 }
+
+test "an activity that's too small for a float isn't negative" {
+  powers = [-109, -9, -110, -3, -92, 0, -28, -17, -110, 4, -47, -58, 3, -109, -42, -10]
+  expect last_activity(powers.map(power => (3.0).powi(power))) == 0.0
+}
