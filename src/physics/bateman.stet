@@ -14,6 +14,10 @@
 // less than a bit.
 const wide_gap = 4.0
 
+// In a smaller answer than this, the steps may have run out of digits. It's far too small to
+// report.
+const underflow = 1e-200
+
 // Returns the activity of a chain's last member, as a fraction of the parent's activity when it
 // was pure, if nothing branches off. `exponents` has each member's x, in the chain's order.
 internal fn last_activity<T: Smooth + Plain>(exponents: [T]) -> T {
@@ -35,6 +39,9 @@ internal fn last_activity<T: Smooth + Plain>(exponents: [T]) -> T {
       }
     }
   }
+
+  // Subtracting two such steps can give less than nothing.
+  if -underflow < runs[0].real() < 0.0 { return T(0.0) }
 
   // The order only matters in that the product leaves out the real parent, and not the slowest.
   runs[0] * (sorted[0] / exponents[0])
