@@ -5,6 +5,7 @@ import unicode
 import ledger/entries { Id }
 import ledger/inventory { Detail, Holding, Reading }
 import ledger/sources { Ledger, Source }
+import ledger/wording
 import ./notation { Unit }
 
 // Less than this is shown as 0. Far below it, floats run out of digits.
@@ -66,7 +67,7 @@ fn add_reading(edit rows: List<Row>, source: Str, name: Str, reading: Reading, r
     :sensitivities if is_negligible(reading) => rows.push(row + ["-", "-"])
     :sensitivities => for _, slope in reading.slopes {
       sensitivity = sensitivity_text(slope.becquerels / reading.becquerels)
-      rows.push(row + [notation.nuclide_text(slope.nuclide), sensitivity])
+      rows.push(row + [wording.nuclide_text(slope.nuclide), sensitivity])
     }
   }
 }

@@ -1,5 +1,4 @@
 // How the officer writes activities, chains, ids and parts.
-import printf
 import ledger/entries { Id, Part }
 import ledger/shares { Weight }
 import physics/catalog
@@ -106,24 +105,3 @@ internal fn parse_part(text: Str) -> Part {
 }
 
 fn parse_weight(digits: Str?) -> Weight? { Weight.of(try (try digits).to_int()) }
-
-fn half_life_text(half_life: HalfLife) -> Text { "{half_life.count}{half_life.unit.symbol}" }
-
-internal fn chain_text(chain: Chain) -> Text {
-  var text = nuclide_text(chain.parent)
-  for daughter in chain.daughters {
-    text.add(",{nuclide_text(daughter.nuclide)}")
-    if daughter.branching != 100.0 { text.add("@{daughter.branching}%") }
-  }
-
-  text
-}
-
-internal fn nuclide_text(nuclide: Nuclide) -> Text {
-  "{nuclide.name}={half_life_text(nuclide.half_life)}"
-}
-
-// Fifteen digits give back the certificate's figure, without the rounding of its conversion.
-internal fn certified_text(becquerels: Quantity) -> Text {
-  "{printf.format_double(becquerels, 'g', 15)}Bq"
-}

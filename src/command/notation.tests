@@ -1,3 +1,5 @@
+import ledger/wording { certified_text, chain_text }
+
 test "activities" {
   expect parse_activity(each("37MBq", "37 MBq", "1mCi", "3.7e7Bq", "1000uCi", "0.037GBq")) == 37e6
   expect certified_text(parse_activity("1.1uCi")) == "40700Bq"

@@ -9,6 +9,7 @@ import ledger/entries { Disposal, Entry, Parts, Receipt, Split }
 import ledger/inventory { Detail }
 import ledger/journal
 import ledger/sources { Refusal }
+import ledger/wording
 import physics/decay { Certificate }
 import ./arguments { Arguments, Command, Query }
 import ./measurements
@@ -96,7 +97,7 @@ fn record(folder: Path, entry: Entry) -> Text {
   claim if succeeds { journal.record(_, entry) returned _ }
 
   journal.record(folder, entry)
-  reports.entry_line(entry)
+  "{wording.entry_line(entry)}\n"
 }
 
 fn report(folder: Path, id: Text?, query: Query, detail: Detail) -> Text {
@@ -110,6 +111,6 @@ fn report(folder: Path, id: Text?, query: Query, detail: Detail) -> Text {
 
 fn history(folder: Path) -> Text {
   var lines = ""
-  _ = journal.read(folder, entry => lines.add(reports.entry_line(entry)))
+  _ = journal.read(folder, entry => lines.add("{wording.entry_line(entry)}\n"))
   lines
 }

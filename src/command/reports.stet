@@ -1,24 +1,7 @@
 // The text that the commands print.
-import ledger/entries { Entry }
 import ledger/sources { Refusal }
+import ledger/wording
 import physics/catalog
-import ./notation
-
-internal fn entry_line(entry: Entry) -> Text {
-  match entry {
-    :receipt(receipt) => {
-      certificate = receipt.certificate
-      chain = notation.chain_text(certificate.chain)
-      activity = notation.certified_text(certificate.becquerels)
-      "{receipt.date} received {receipt.id}: {chain}, {activity} on {certificate.reference}\n"
-    }
-    :split(split) => {
-      parts = split.parts.map(part => "{part.id}={part.weight}").join(" ")
-      "{split.date} split {split.id}: {parts}\n"
-    }
-    :disposal(disposal) => "{disposal.date} disposed of {disposal.id}\n"
-  }
-}
 
 internal fn refusal_text(refusal: Refusal) -> Text {
   match refusal {
@@ -33,5 +16,5 @@ internal fn refusal_text(refusal: Refusal) -> Text {
 }
 
 internal fn catalog_lines() -> Text {
-  catalog.all.map(chain => "{notation.chain_text(chain)}\n").join("")
+  catalog.all.map(chain => "{wording.chain_text(chain)}\n").join("")
 }

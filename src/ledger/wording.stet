@@ -1,0 +1,43 @@
+// An entry's line. The ledger needs it too, since a correction has to change it.
+pub module
+
+import printf
+import physics/chains { Chain, HalfLife, Nuclide, Quantity }
+import ./entries { Entry }
+
+pub fn entry_line(entry: Entry) -> Text {
+  match entry {
+    :receipt(receipt) => {
+      certificate = receipt.certificate
+      chain = chain_text(certificate.chain)
+      activity = certified_text(certificate.becquerels)
+      "{receipt.date} received {receipt.id}: {chain}, {activity} on {certificate.reference}"
+    }
+    :split(split) => {
+      parts = split.parts.map(part => "{part.id}={part.weight}").join(" ")
+      "{split.date} split {split.id}: {parts}"
+    }
+    :disposal(disposal) => "{disposal.date} disposed of {disposal.id}"
+  }
+}
+
+fn half_life_text(half_life: HalfLife) -> Text { "{half_life.count}{half_life.unit.symbol}" }
+
+pub fn chain_text(chain: Chain) -> Text {
+  var text = nuclide_text(chain.parent)
+  for daughter in chain.daughters {
+    text.add(",{nuclide_text(daughter.nuclide)}")
+    if daughter.branching != 100.0 { text.add("@{daughter.branching}%") }
+  }
+
+  text
+}
+
+pub fn nuclide_text(nuclide: Nuclide) -> Text {
+  "{nuclide.name}={half_life_text(nuclide.half_life)}"
+}
+
+// Fifteen digits give back the certificate's figure, without the rounding of its conversion.
+pub fn certified_text(becquerels: Quantity) -> Text {
+  "{printf.format_double(becquerels, 'g', 15)}Bq"
+}
