@@ -254,6 +254,80 @@ test "no activity has no sensitivity, and a certified one doesn't depend on a ha
   })
 }
 
+const wrong_s1 = "receive S1 Sr-90 37GBq --reference 2020-01-01 --on 2020-02-01"
+const right_s1 = "receive S1 Sr-90 37MBq --reference 2020-01-01 --on 2020-02-01"
+
+const wrong_s1_line =
+  "2020-02-01 received S1: Sr-90=28.79y,Y-90=64.05h, 37000000000Bq on 2020-01-01\n"
+
+const right_s1_line = "2020-02-01 received S1: Sr-90=28.79y,Y-90=64.05h, 37000000Bq on 2020-01-01\n"
+const s1_split_line = "2024-05-01 split S1: S1a=1 S1b=3\n"
+const s1_correction_line = "corrected (GBq typed for MBq): {right_s1_line}"
+
+// Runs a scene on a ledger in which S1 was received in the wrong unit, split, and then corrected.
+fn with_corrected_receipt(scene: fn()) {
+  scenarios.run(main, autostart: false, () => {
+    expect output_of(wrong_s1) == wrong_s1_line
+    expect output_of("split S1 S1a=1 S1b=3 --on 2024-05-01") == s1_split_line
+    expect output_of("{right_s1} --correct 'GBq typed for MBq'") == s1_correction_line
+    scene()
+  })
+}
+
+test "a correction carries through to the parts, and the wrong entry stays in the history"
+    with scenarios {
+  with_corrected_receipt(() => {
+    expect output_of("activity --on 2027-01-07 --unit MBq") == """
+      On 2027-01-07: 2 sources held
+      source       nuclide  activity (MBq)
+      S1a          Sr-90    7.812147
+      S1a          Y-90     7.81413
+      S1a          total    15.62628
+      S1b          Sr-90    23.43644
+      S1b          Y-90     23.44239
+      S1b          total    46.87883
+      all sources  Sr-90    31.24859
+      all sources  Y-90     31.25652
+      all sources  total    62.50511
+
+      """
+    expect output_of("history") == wrong_s1_line + s1_split_line + s1_correction_line
+  })
+}
+
+test "a refused correction says why, and records nothing" with scenarios {
+  with_corrected_receipt(() => {
+    before = output_of("history")
+    expect run_command("{right_s1} --correct again")
+      == complaint(1, "the entry already reads: {right_s1_line.trim()}")
+    expect run_command("receive S1a H-3 1Bq --reference 2020-01-01 --on 2020-01-01 --correct x")
+      == complaint(1, "S1a has no receipt in force")
+    expect run_command("receive S1 H-3 1Bq --reference 2020-01-01 --on 2025-01-01 --correct x")
+      == complaint(
+        1,
+        "this entry would then be refused (S1 wasn't held until 2025-01-01): {s1_split_line.trim()}",
+      )
+    for reason in ["''", "' '", "'a\nb'", ""] {
+      expect run_command("{wrong_s1} --correct {reason}").exit_code == 2
+    }
+
+    expect run_command("--ledger typo {right_s1} --correct x")
+      == complaint(3, "there's no ledger in typo; the first receipt creates one")
+    expect output_of("history") == before
+  })
+}
+
+// As floats, 4.1MBq is a little less than 4100000Bq.
+test "a correction is judged by its line, and not by how it was typed" with scenarios {
+  scenarios.run(main, autostart: false, () => {
+    dates = "--reference 2020-01-01 --on 2020-01-01"
+    _ = output_of("receive S H-3 4.1MBq {dates}")
+    expect run_command("receive S H-3=12.32y 4100000Bq {dates} --correct x").exit_code == 1
+    expect output_of("receive S H-3=4499.88d 4100000Bq {dates} --correct '--in days'")
+      == "corrected (--in days): 2020-01-01 received S: H-3=4499.88d, 4100000Bq on 2020-01-01\n"
+  })
+}
+
 table Action | arguments: Str {
   receive    | "receive B Co-60 1GBq --reference 2020-01-01 --on 2020-03-01"
   split      | "split A B=1 C=3 --on 2021-01-01"
@@ -521,6 +595,10 @@ test "a ledger from the first version gives the same history and inventory" with
       """
     expect run_command("dispose B --on 2024-01-01")
       == CommandResult { stdout: "2024-01-01 disposed of B\n" }
+
+    expect run_command("split OLD A=1 B=1 --on 2022-01-01 --correct halves")
+      == CommandResult { stdout: "corrected (halves): 2022-01-01 split OLD: A=1 B=1\n" }
+    expect output_of("activity B --on 2024-01-01").contains("X-1      5204038\n")
   })
 }
 

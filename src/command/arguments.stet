@@ -15,16 +15,18 @@ internal type Command =
   | dispose(id: Text, Dated)  // record a source's disposal
   | activity(id: Text?, Query)  // report one source's activity, or the whole inventory's
   | sensitivity(id: Text?, Query)  // report how those activities depend on each half-life
-  | history  // list every entry, in the order that they were recorded
+  | history  // list every line that was confirmed, in the order that they were recorded
   | chains  // list the built-in chains, in the form that receive takes
 
 internal data Receiving {
-  reference: Date,  // the date of the certified activity
-  on: Date,         // the date on which it arrived
+  reference: Date,        // the date of the certified activity
+  on: Date,               // the date on which it arrived
+  correct: cli.AnyText?,  // replace this source's receipt, and say why
 }
 
 internal data Dated {
-  on: Date,  // the date on which it happened
+  on: Date,               // the date on which it happened
+  correct: cli.AnyText?,  // replace this source's entry of the same kind, and say why
 }
 
 internal data Query {
@@ -33,6 +35,10 @@ internal data Query {
 }
 
 pub Arguments is cli.Cli { ledger as "--ledger FOLDER", command as "COMMAND" }
-pub Receiving is cli.Cli { reference as "--reference DATE", on as "--on DATE" }
-pub Dated is cli.Cli { on as "--on DATE" }
+
+pub Receiving is cli.Cli {
+  reference as "--reference DATE", on as "--on DATE", correct as "--correct REASON"
+}
+
+pub Dated is cli.Cli { on as "--on DATE", correct as "--correct REASON" }
 pub Query is cli.Cli { on as "--on DATE", unit as "--unit UNIT" }

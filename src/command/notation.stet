@@ -1,5 +1,5 @@
-// How the officer writes activities, chains, ids and parts.
-import ledger/entries { Id, Part }
+// How the officer writes activities, chains, ids, parts and reasons.
+import ledger/entries { Id, Part, Reason }
 import ledger/shares { Weight }
 import physics/catalog
 import physics/chains {
@@ -105,3 +105,7 @@ internal fn parse_part(text: Str) -> Part {
 }
 
 fn parse_weight(digits: Str?) -> Weight? { Weight.of(try (try digits).to_int()) }
+
+internal fn parse_reason(text: Str) -> Reason {
+  Reason.of(text) else fail invalid(text, "can't be a reason, which is one line of printable text")
+}

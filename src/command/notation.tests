@@ -85,6 +85,25 @@ test "parts" {
   expect parse_part(text) fails Invalid { .. }
 }
 
+test "reasons" {
+  good = each("x", " as typed ", "--on was wrong", "fel källa (se \"7\"): 5 µCi")
+  expect parse_reason(good) == good
+  bad = each(
+    "",
+    " ",
+    "\u{a0}\u{3000}",
+    "\u{200b}",
+    "a\nb",
+    "a\n",
+    "a\r",
+    "a\tb",
+    "a\u{2028}b",
+    "\u{1b}[2J",
+    "a\u{202e}b",
+  )
+  expect parse_reason(bad) fails Invalid { .. }
+}
+
 test "a mistyped chain is refused, or else reads back as it's shown" (position: u8, typo: Char) {
   var chars = "Mo-99=65.94h,Tc-99m=6.007h@87.6%".char_list()
   chars[Int(position) % chars.size] = typo

@@ -5,11 +5,11 @@ import cli
 import error
 import io
 import system
-import ledger/entries { Disposal, Entry, Parts, Receipt, Split }
+import ledger/entries { Change, Disposal, Entry, Parts, Receipt, Split }
+import ledger/history { Inconsistent, Objection }
 import ledger/inventory { Detail }
 import ledger/journal
 import ledger/sources { Refusal }
-import ledger/wording
 import physics/decay { Certificate }
 import ./arguments { Arguments, Command, Query }
 import ./measurements
@@ -32,6 +32,9 @@ pub fn run() -> u8 {
     return match e {
       Invalid(invalid) => complain(:bad_arguments, invalid.message)
       Refusal(refusal) => complain(:refused, reports.refusal_text(refusal))
+      Objection(objection) => complain(:refused, reports.objection_text(objection))
+      Inconsistent(_) =>
+        complain(:storage, "the journal in {folder} breaks the ledger's rules; restore a backup")
       journal.Problem(:no_ledger) =>
         complain(:storage, "there's no ledger in {folder}; the first receipt creates one")
       journal.Problem(:emptied) =>
@@ -76,41 +79,47 @@ fn perform(folder: Path, command: Command) -> Text {
         reference: dates.reference,
       }
 
-      record(folder, :receipt(Receipt { id: notation.parse_id(id), date: dates.on, certificate }))
+      receipt = Receipt { id: notation.parse_id(id), date: dates.on, certificate }
+      record(folder, change_for(:receipt(receipt), dates.correct))
     }
     :split(id, words, dated) => {
       parts = Parts.of(words.map(word => notation.parse_part(word)))
         else fail Invalid { message: "a split needs at least two parts" }
-      record(folder, :split(Split { id: notation.parse_id(id), date: dated.on, parts }))
+      split = Split { id: notation.parse_id(id), date: dated.on, parts }
+      record(folder, change_for(:split(split), dated.correct))
     }
-    :dispose(id, dated) =>
-      record(folder, :disposal(Disposal { id: notation.parse_id(id), date: dated.on }))
+    :dispose(id, dated) => {
+      disposal = Disposal { id: notation.parse_id(id), date: dated.on }
+      record(folder, change_for(:disposal(disposal), dated.correct))
+    }
     :activity(id, query) => report(folder, id, query, :activities)
     :sensitivity(id, query) => report(folder, id, query, :sensitivities)
-    :history => history(folder)
+    :history => list_history(folder)
     :chains => reports.catalog_lines()
   }
 }
 
-// Returns the confirmation.
-fn record(folder: Path, entry: Entry) -> Text {
-  claim if succeeds { journal.record(_, entry) returned _ }
+fn change_for(entry: Entry, correct: cli.AnyText?) -> Change {
+  reason = correct else return :enter(entry)
+  :correct(notation.parse_reason(reason.text()), entry)
+}
 
-  journal.record(folder, entry)
-  "{wording.entry_line(entry)}\n"
+// Returns the confirmation.
+fn record(folder: Path, change: Change) -> Text {
+  claim if succeeds { journal.record(_, change) returned _ }
+
+  reports.line_text(journal.record(folder, change))
 }
 
 fn report(folder: Path, id: Text?, query: Query, detail: Detail) -> Text {
   request = measurements.Request { date: query.on, unit: notation.parse_unit(query.unit), detail }
-  ledger = journal.read(folder, _ => {})
+  ledger = journal.read(folder).ledger
   word = id else return measurements.inventory_report(ledger, request)
   source_id = notation.parse_id(word)
   source = ledger.sources.get(source_id) else fail Refusal.unknown(source_id)
   measurements.source_report(source_id, source, request)
 }
 
-fn history(folder: Path) -> Text {
-  var lines = ""
-  _ = journal.read(folder, entry => lines.add("{wording.entry_line(entry)}\n"))
-  lines
+fn list_history(folder: Path) -> Text {
+  journal.read(folder).lines.map(line => reports.line_text(line)).join("")
 }

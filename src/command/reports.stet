@@ -1,7 +1,27 @@
 // The text that the commands print.
+import ledger/entries { Line }
+import ledger/history { Objection }
 import ledger/sources { Refusal }
 import ledger/wording
 import physics/catalog
+
+// A line's confirmation, which is also how the history lists it.
+internal fn line_text(line: Line) -> Text {
+  usual = wording.entry_line(line.entry())
+  match line {
+    :receipt(_) | :split(_) | :disposal(_) => "{usual}\n"
+    :corrected(reason, _) => "corrected ({reason}): {usual}\n"
+  }
+}
+
+internal fn objection_text(objection: Objection) -> Text {
+  match objection {
+    :no_entry(kind, id) => "{id} has no {kind.name} in force"
+    :unchanged(entry) => "the entry already reads: {wording.entry_line(entry)}"
+    :conflict(entry, refusal) =>
+      "this entry would then be refused ({refusal_text(refusal)}): {wording.entry_line(entry)}"
+  }
+}
 
 internal fn refusal_text(refusal: Refusal) -> Text {
   match refusal {

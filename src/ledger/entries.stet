@@ -15,11 +15,23 @@ fn is_id(text: Str) -> Bool {
 
 pub type Entry = receipt(Receipt) | split(Split) | disposal(Disposal)
 
-pub Entry is Bytes { is_saved = true }
+pub type Kind = receipt | split | disposal
 
-// An entry is read back from the journal exactly as it was written.
-claim every entry: Entry {
-  identical(bytes.try_decode<Entry>(bytes.encode(entry)), some(entry))
+pub fn Entry.kind(self) -> Kind {
+  match self {
+    :receipt(_) => :receipt
+    :split(_) => :split
+    :disposal(_) => :disposal
+  }
+}
+
+// The source that was received, split or disposed of.
+pub fn Entry.id(self) -> read Id {
+  match self {
+    :receipt(receipt) => receipt.id
+    :split(split) => split.id
+    :disposal(disposal) => disposal.id
+  }
 }
 
 pub spec fn Entry.date(self) -> Date {
@@ -44,6 +56,43 @@ pub fn Receipt.pure_on(self) -> Date {
   claim result == @date or result == @certificate.reference
 
   if @date < @certificate.reference { @date } else { @certificate.reference }
+}
+
+pub type Reason = Text where is_reason(it)
+
+fn is_reason(text: Str) -> Bool {
+  not text.is_blank() and not text.chars.any(char => char.is_unsafe_to_print())
+}
+
+// What the officer asks for.
+pub type Change = enter(Entry) | correct(Reason, Entry)
+
+// What the journal keeps of a change that was accepted. An entry's cases are spelled out here
+// because the first version saved an Entry by itself, and its bytes have to read as a Line.
+pub type Line = receipt(Receipt) | split(Split) | disposal(Disposal) | corrected(Reason, Entry)
+
+pub Line is Bytes { is_saved = true }
+
+// A line is read back from the journal exactly as it was written.
+claim every line: Line {
+  identical(bytes.try_decode<Line>(bytes.encode(line)), some(line))
+}
+
+pub fn Line.of(entry: Entry) -> Line {
+  match entry {
+    :receipt(receipt) => :receipt(receipt)
+    :split(split) => :split(split)
+    :disposal(disposal) => :disposal(disposal)
+  }
+}
+
+pub fn Line.entry(self) -> Entry {
+  match self {
+    :receipt(receipt) => :receipt(receipt)
+    :split(split) => :split(split)
+    :disposal(disposal) => :disposal(disposal)
+    :corrected(_, entry) => entry
+  }
 }
 
 expect is_id("Cs/2019-04.a") and is_id("Källa7")

@@ -1,4 +1,4 @@
-// Keeps the entries in a folder, in a write-ahead log. The log is the only copy, and the ledger is
+// Keeps the history in a folder, in a write-ahead log. The log is the only copy, and the ledger is
 // rebuilt from it on each run. It's the audit trail too, so it's never replaced by a checkpoint.
 pub module
 
@@ -7,7 +7,8 @@ import crc
 import io
 import tasks
 import server/wal
-import ./entries { Entry }
+import ./entries { Change, Line }
+import ./history { History }
 import ./sources { Ledger }
 
 const log_name = "journal"
@@ -15,8 +16,8 @@ const log_name = "journal"
 // Once a log has been created, one of its two files is at least this long, even with no records.
 const least_log_bytes = 64
 
-// `Run.append` is the only way into the log, and nothing here removes or replaces a file.
-claim never uses wal.write except [Run.append]
+// `append` is the only way into the log, and nothing here removes or replaces a file.
+claim never uses wal.write except [append]
 
 claim never uses files except [
   files.read,
@@ -25,7 +26,7 @@ claim never uses files except [
   io.sync,
   wal.open_existing,
   wal.run_writer,
-  Run.append,
+  append,
 ]
 
 pub type Problem =
@@ -34,39 +35,32 @@ pub type Problem =
   | cut_short    // It has fewer entries than when it was last closed.
   | unconfirmed  // The disk didn't confirm the entry, which may or may not have been kept.
 
-// The ledger of one session that applies these entries in turn, or none if it refuses one.
-spec fn session(entries: [Entry]) -> Ledger? {
-  last = entries.last() else return Ledger()
-  (try session(entries[..entries.size - 1])).after(last)
-}
-
-// The ledger that these records stand for, or none if one is unreadable or breaks a rule.
-spec fn replayed(records: [List<u8>]) -> Ledger? {
-  last = records.last() else return Ledger()
+// The lines that these records stand for, or none if one is unreadable.
+spec fn decoded(records: [List<u8>]) -> [Line]? {
+  last = records.last() else return some([])
   if last.size > Size.max_items() { return none }  // No real list is that long.
-  (try replayed(records[..records.size - 1])).after(try bytes.try_decode<Entry>(last))
+  (try decoded(records[..records.size - 1])) + [try bytes.try_decode<Line>(last)]
 }
 
-// Replaying a session's records gives that session's ledger.
-pub proof fn replay_gives_the_session(entries: [Entry], records: [List<u8>]) {
-  require records.size == entries.size
-  require every i, entry in entries {
-    bytes.encode(entry) returns _ and records[i] == bytes.encode(entry)
+// Replaying a session's records gives that session's lines.
+pub proof fn replay_gives_the_session(lines: [Line], records: [List<u8>]) {
+  require records.size == lines.size
+  require every i, line in lines {
+    bytes.encode(line) returns _ and records[i] == bytes.encode(line)
   }
 
-  claim identical(replayed(records), session(entries))
+  claim identical(decoded(records), some(lines))
 
-  if entries.size > 0 {
-    replay_gives_the_session(entries[..entries.size - 1], records[..records.size - 1])
+  if lines.size > 0 {
+    replay_gives_the_session(lines[..lines.size - 1], records[..records.size - 1])
   }
 }
 
-// One run's ledger, and the records that it has read or added.
-type Run { ledger: Ledger = Ledger(), records: ProofOnly<List<List<u8>>> = proof_only([]) }
-  claim identical(replayed(@records), some(@ledger))
+// The records that one run has read, and their lines.
+type Run { lines: List<Line> = [], records: ProofOnly<List<List<u8>>> = proof_only([]) }
+  claim identical(decoded(@records), some(@lines))
 
-// Rebuilds the ledger, and passes each entry to `visit` on the way.
-pub fn read(folder: Path, visit: fn(Entry)) -> Ledger {
+pub fn read(folder: Path) -> History {
   claim never uses files except [files.read, io.lock, io.sync]
   claim before wal.read(_, _, _) { io.lock returned _ }
 
@@ -76,98 +70,94 @@ pub fn read(folder: Path, visit: fn(Entry)) -> Ledger {
   check_note(folder)
   sync_log(folder)
   var run = Run {}
-  wal.read(folder, log_name, saved => {
-    entry = run.replay(saved) else return false
-    visit(entry)
-    true
-  })
-
-  run.ledger
+  wal.read(folder, log_name, saved => run.replay(saved))
+  History.of(run.lines)
 }
 
-// Checks an entry against the ledger, and returns once it's on disk. The first receipt creates the
-// ledger.
-pub fn record(folder: Path, entry: Entry) {
-  claim if succeeds { Run.append(_, entry) returned _ }
-  claim Run.append.calls.size <= 1
+// Checks a change against the history, and returns its line once that's on disk. The first receipt
+// creates the ledger.
+pub fn record(folder: Path, change: Change) -> Line {
+  claim if succeeds {
+    any append(_, given) returned line { identical(given, change) and identical(result, line) }
+  }
+
+  claim append.calls.size <= 1
   claim before wal.open_existing(_, _, _) { io.lock returned _ }
   claim before wal.run_writer(_, _) { wal.Writer.disable_checkpoints called }
 
   if not exists(folder) {
     // A refused entry mustn't leave an empty ledger behind, to be mistaken for the real one.
-    if entry is not :receipt(_) { fail Problem.no_ledger }
+    :enter(:receipt(receipt)) = change else fail Problem.no_ledger
     var trial = Ledger()
-    trial.apply(entry)
+    trial.apply(:receipt(receipt))
     io.make_folders(folder)
   }
 
   // The log has a lock of its own, but that turns a second run away, and this makes it wait.
   _lock = io.lock("{folder}/")
   if exists(folder) { check_note(folder) }
-  var run = Run {}, earlier = 0
-  var log = wal.open_existing(folder, log_name, saved => {
-    earlier += 1
-    run.replay(saved) is not none
-  })
-
+  var run = Run {}
+  var log = wal.open_existing(folder, log_name, saved => run.replay(saved))
   log.disable_checkpoints()
+  var history = History.of(run.lines)
 
   // A BlockingLog would be simpler, but only this writer notes the log's length as it closes, which
   // is how a copy that was cut short gets noticed.
-  with wal.Wal = edit log {
-    tasks.cancel_when(() => run.append(entry), () => wal.run_writer(_ => false, _ => false))
+  line = with wal.Wal = edit log {
+    tasks.cancel_when(
+      () => append(edit history, change),
+      () => wal.run_writer(_ => false, _ => false),
+    )
   }
 
-  // The entry is safe by now, so this can't be an error.
-  is_noted = sync_note(folder, earlier + 1) catch _ { false }
+  // The line is safe by now, so this can't be an error.
+  is_noted = sync_note(folder, history.lines.size) catch _ { false }
   if not is_noted {
     Log.line(
       "warning: {note_path(folder)} wasn't saved, so a loss of this entry might not be noticed"
     )
   }
+
+  line
 }
 
-fn Run.append(edit self, entry: Entry) {
-  claim before Ledger.apply(_, _) {
+fn append(edit history: History, change: Change) -> Line {
+  claim before History.apply(_, _) {
     any wal.last_seq() returned latest { wal.wait_synced(latest) returned true }
   }
 
-  // Only an entry that the ledger accepted is written, and it's synced before this succeeds.
-  claim before wal.write(_) { Ledger.apply(_, entry) returned _ }
+  // Only a change that the history accepted is written, and it's synced before this succeeds.
+  claim before wal.write(_) { History.apply(_, change) returned _ }
   claim if succeeds {
     any wal.write(saved) returned number {
-      saved == bytes.encode(entry) and wal.wait_synced(number) returned true
+      saved == bytes.encode(result) and wal.wait_synced(number) returned true
     }
   }
 
   claim never uses files except [wal.write, wal.wait_synced, wal.last_seq]
 
-  // That's the only record, so the next run's replay will give this run's ledger.
+  // That's the only record, so the next run's replay will give this run's history.
   claim wal.write.calls.size <= 1
-  claim if succeeds { @records == old @records + [bytes.encode(entry)] }
+  claim if succeeds { identical(history.lines, old history.lines + [result]) }
 
   // A refusal has to rest on entries that will last, and a run that was killed may have left one
   // that isn't synced.
   if not wal.wait_synced(wal.last_seq()) { fail Problem.unconfirmed }
 
-  encoded = bytes.encode(entry)
-  @ledger.apply(entry)
-  @records = proof_only(@records + [encoded])
-  number = wal.write(encoded)
+  line = history.apply(change)
+  number = wal.write(bytes.encode(line))
   if not wal.wait_synced(number) { fail Problem.unconfirmed }
+  line
 }
 
-// Returns none for a record that can't be read or breaks a rule, and the log then reports damage.
-fn Run.replay(edit self, saved: [u8]) -> Entry? {
-  claim (result is none) == (replayed(old @records + [saved]) is none)
-  claim if result is not none {
-    @records == old @records + [saved] and identical(result, bytes.try_decode<Entry>(saved))
-  }
+// Returns false for a record that can't be read, and the log then reports damage.
+fn Run.replay(edit self, saved: [u8]) -> Bool {
+  claim result == (decoded(old @records + [saved]) is not none)
+  claim if result { @records == old @records + [saved] }
 
-  entry = try bytes.try_decode<Entry>(saved)
-  @ledger.apply(entry) catch _ { return none }
+  @lines.push(bytes.try_decode<Line>(saved) else return false)
   @records = proof_only(@records + [saved])
-  entry
+  true
 }
 
 // A run that was killed may have left an entry that isn't synced, and once that's been reported,

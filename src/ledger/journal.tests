@@ -1,11 +1,14 @@
 import error
 import system { FakeDisk, FakeLog }
 import ./sources
-import ./entries { Id }
+import ./entries { Entry, Id }
+import ./history { Inconsistent }
 import ./samples { disposal, ledger_of, receipt, split }
 import ./shares { Weight }
 
 with Fs, Disk, FileInfo, FileControl = FakeDisk.new(), Log = FakeLog.new()
+
+fn enter(entry: Entry) { _ = record("lab", :enter(entry)) }
 
 // With so few ids, entries often name the same source, and many are refused.
 type Name = a | b | c | d | e
@@ -30,51 +33,65 @@ fn Step.entry(self) -> Entry {
 test "replaying the journal gives the session's ledger" (steps: List<Step>) {
   var accepted: List<Entry> = [receipt("a", 0)]
   var session = ledger_of(accepted)
-  record("lab", accepted[0])
+  enter(accepted[0])
   for step in steps {
     session.apply(step.entry()) catch _ {
-      expect record("lab", step.entry()) fails sources.Refusal(_)
+      expect enter(step.entry()) fails sources.Refusal(_)
       continue
     }
 
-    record("lab", step.entry())
+    enter(step.entry())
     accepted.push(step.entry())
   }
 
   Disk.restart(0)
-  var replayed = List<Entry>()
-  expect read("lab", entry => replayed.push(entry)) == session
-  expect replayed == accepted
+  replayed = read("lab")
+  expect replayed.ledger == session
+  expect replayed.lines == accepted.map(entry => Line.of(entry))
 }
 
 test "only an accepted receipt creates a ledger" {
-  expect read("lab", _ => {}) fails Problem(:no_ledger)
-  expect record("lab", disposal("A", 0)) fails Problem(:no_ledger)
-  expect record("lab", receipt("A", 0, "Mo-99", reference: 400)) fails sources.Refusal(_)
+  expect read("lab") fails Problem(:no_ledger)
+  expect enter(disposal("A", 0)) fails Problem(:no_ledger)
+  expect enter(receipt("A", 0, "Mo-99", reference: 400)) fails sources.Refusal(_)
+  expect record("lab", :correct("a slip", receipt("A", 0))) fails Problem(:no_ledger)
   expect not io.exists("lab")
 }
 
 test "a ledger can be read from a disk that has no sync, but not from one whose sync fails" {
-  record("lab", receipt("A", 0))
+  enter(receipt("A", 0))
   Disk.sync_yielding.answer_next(:failed(each(system.FsError.read_only, :unsupported, :invalid)))
-  expect read("lab", _ => {}) == ledger_of([receipt("A", 0)])
+  expect read("lab").ledger == ledger_of([receipt("A", 0)])
 
   Disk.sync_yielding.answer_next(:failed(:other))
-  expect read("lab", _ => {}) fails io.Error { reason: :other, .. }
+  expect read("lab") fails io.Error { reason: :other, .. }
 }
 
-// Only a bug or a forger could write these, since their checksums are right.
-test "a journal is refused if a record is unreadable or breaks a rule" {
-  record("lab", receipt("A", 0))
+// Only a bug or a forger could write such a record, since its checksum is right.
+fn forge(saved: [u8]) {
+  enter(receipt("A", 0))
   var log = wal.open_blocking("lab", log_name, _ => true)
-  log.append(
-    each(copy "not an entry".bytes, bytes.encode(receipt("A", 1)), bytes.encode(disposal("Z", 1)))
-  )
-  log.append(bytes.encode(receipt("B", 0)))
+  log.append(saved)
+  log.append(bytes.encode(Line.of(receipt("B", 0))))
   wal.ended(log)
+}
 
-  expect read("lab", _ => {}) fails error.Error { cause: :damaged, .. }
-  expect record("lab", receipt("C", 0)) fails error.Error { cause: :damaged, .. }
+test "a journal is refused if a record is unreadable" {
+  forge("not an entry")
+  expect read("lab") fails error.Error { cause: :damaged, .. }
+  expect enter(receipt("C", 0)) fails error.Error { cause: :damaged, .. }
+}
+
+test "a journal is refused if its lines break a rule" {
+  line = each(
+    Line.of(receipt("A", 1)),
+    Line.of(disposal("Z", 1)),
+    Line.corrected("a slip", disposal("A", 1)),
+    Line.corrected("a slip", receipt("A", 0, "Mo-99", reference: 400)),
+  )
+  forge(bytes.encode(line))
+  expect read("lab") fails Inconsistent {}
+  expect enter(receipt("C", 0)) fails Inconsistent {}
 }
 
 // What can happen to a ledger's files. The note is never an older copy, since nothing could tell
@@ -124,23 +141,23 @@ test "no damage or partial restore loses a confirmed entry without a refusal or 
   is_written_to: Bool,
 ) {
   var confirmed: List<Entry> = [receipt("first", 0)]
-  record("lab", confirmed[0])
+  enter(confirmed[0])
   var backups: List<Backup> = [back_up()]
   for i, is_crash in crashes {
     entry = receipt("{i}", 0)
     if is_crash {
       var log = wal.open_existing("lab", log_name, _ => true)
-      with wal.Wal = edit log { _ = wal.write(bytes.encode(entry)) }
+      with wal.Wal = edit log { _ = wal.write(bytes.encode(Line.of(entry))) }
       wal.crashed(log)
     } else {
-      record("lab", entry)
+      enter(entry)
       confirmed.push(entry)
     }
 
     backups.push(back_up())
   }
 
-  _ = read("lab", _ => {})
+  _ = read("lab")
   expect not has_warned()
 
   for mishap in mishaps {
@@ -156,8 +173,8 @@ test "no damage or partial restore loses a confirmed entry without a refusal or 
 
   var found = List<Entry>()
   {
-    if is_written_to { record("lab", receipt("last", 0)) }
-    _ = read("lab", entry => found.push(entry))
+    if is_written_to { enter(receipt("last", 0)) }
+    found = read("lab").lines.map(line => line.entry())
   } catch _ {
     return
   }
