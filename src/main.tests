@@ -328,6 +328,46 @@ test "a correction is judged by its line, and not by how it was typed" with scen
   })
 }
 
+const void_s1_split = "void split S1 --reason 'it was S7 that was split'"
+const s1_void_line = "voided (it was S7 that was split): {s1_split_line}"
+
+test "a source whose split is voided is held again, and its parts are unknown" with scenarios {
+  with_corrected_receipt(() => {
+    expect run_command(void_s1_split) == CommandResult { stdout: s1_void_line }
+    expect output_of("activity S1 --on 2027-01-07").starts_with("On 2027-01-07: S1 is held\n")
+    expect run_command("activity S1b --on 2027-01-07") == complaint(1, "there's no source S1b")
+
+    disposal_line = output_of("dispose S1 --on 2027-01-07")
+    expect output_of("void disposal S1 --reason kept") == "voided (kept): {disposal_line}"
+    expect output_of("void receipt S1 --reason lost") == "voided (lost): {right_s1_line}"
+    expect output_of("activity --on 2027-01-07").starts_with("On 2027-01-07: 0 sources held\n")
+    expect output_of(wrong_s1) == wrong_s1_line
+  })
+}
+
+test "a refused void says why, and records nothing" with scenarios {
+  with_corrected_receipt(() => {
+    before = output_of("history")
+    expect run_command("void receipt S1 --reason 'never arrived'") == complaint(
+      1,
+      "this entry would then be refused (there's no source S1): {s1_split_line.trim()}",
+    )
+    expect run_command("void disposal S1 --reason x") == complaint(1, "S1 has no disposal in force")
+    for mistake in [
+      "split S1",
+      "split S1 --reason ' '",
+      "split --reason x",
+      "dispose S1 --reason x",
+    ] {
+      expect run_command("void {mistake}").exit_code == 2
+    }
+
+    expect run_command("--ledger typo {void_s1_split}")
+      == complaint(3, "there's no ledger in typo; the first receipt creates one")
+    expect output_of("history") == before
+  })
+}
+
 table Action | arguments: Str {
   receive    | "receive B Co-60 1GBq --reference 2020-01-01 --on 2020-03-01"
   split      | "split A B=1 C=3 --on 2021-01-01"

@@ -1,6 +1,7 @@
 // The command line. The comments on these types are its help.
 import cli
 import time { Date }
+import ledger/entries { Kind }
 
 // Keeps a ledger of sealed sources, and reports their activity on any date (YYYY-MM-DD).
 internal data Arguments {
@@ -13,6 +14,7 @@ internal type Command =
   | receive(id: Text, chain: Text, activity: Text, Receiving)
   | split(id: Text, parts: List<Text>, Dated)  // divide a source by weights, as in S1 S1a=1 S1b=3
   | dispose(id: Text, Dated)  // record a source's disposal
+  | void(kind: Kind, id: Text, Voiding)  // withdraw a source's receipt, split or disposal
   | activity(id: Text?, Query)  // report one source's activity, or the whole inventory's
   | sensitivity(id: Text?, Query)  // report how those activities depend on each half-life
   | history  // list every line that was confirmed, in the order that they were recorded
@@ -29,6 +31,10 @@ internal data Dated {
   correct: cli.AnyText?,  // replace this source's entry of the same kind, and say why
 }
 
+internal data Voiding {
+  reason: cli.AnyText,  // why it's withdrawn
+}
+
 internal data Query {
   on: Date,           // the date to report on
   unit: Text = "Bq",  // Bq, kBq, MBq, GBq, TBq, PBq, nCi, uCi, mCi, Ci or kCi
@@ -41,4 +47,5 @@ pub Receiving is cli.Cli {
 }
 
 pub Dated is cli.Cli { on as "--on DATE", correct as "--correct REASON" }
+pub Voiding is cli.Cli { reason as "--reason REASON" }
 pub Query is cli.Cli { on as "--on DATE", unit as "--unit UNIT" }

@@ -62,8 +62,8 @@ fn complain(exit: Exit, message: Str) -> u8 {
 
 // Returns the text to print.
 fn perform(folder: Path, command: Command) -> Text {
-  // A command that makes an entry is confirmed only once the journal has it. No other makes one.
-  claim if command is :receive(_, _, _, _) | :split(_, _, _) | :dispose(_, _) {
+  // A command that makes a change is confirmed only once the journal has it. No other makes one.
+  claim if command is :receive(_, _, _, _) | :split(_, _, _) | :dispose(_, _) | :void(_, _, _) {
     if succeeds { journal.record returned _ }
   } else {
     journal.record never called
@@ -92,6 +92,10 @@ fn perform(folder: Path, command: Command) -> Text {
       disposal = Disposal { id: notation.parse_id(id), date: dated.on }
       record(folder, change_for(:disposal(disposal), dated.correct))
     }
+    :void(kind, id, voiding) => record(
+      folder,
+      :void(notation.parse_reason(voiding.reason.text()), kind, notation.parse_id(id)),
+    )
     :activity(id, query) => report(folder, id, query, :activities)
     :sensitivity(id, query) => report(folder, id, query, :sensitivities)
     :history => list_history(folder)

@@ -11,6 +11,7 @@ internal fn line_text(line: Line) -> Text {
   match line {
     :receipt(_) | :split(_) | :disposal(_) => "{usual}\n"
     :corrected(reason, _) => "corrected ({reason}): {usual}\n"
+    :voided(reason, _) => "voided ({reason}): {usual}\n"
   }
 }
 

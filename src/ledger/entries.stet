@@ -65,11 +65,16 @@ fn is_reason(text: Str) -> Bool {
 }
 
 // What the officer asks for.
-pub type Change = enter(Entry) | correct(Reason, Entry)
+pub type Change = enter(Entry) | correct(Reason, Entry) | void(Reason, Kind, Id)
 
 // What the journal keeps of a change that was accepted. An entry's cases are spelled out here
 // because the first version saved an Entry by itself, and its bytes have to read as a Line.
-pub type Line = receipt(Receipt) | split(Split) | disposal(Disposal) | corrected(Reason, Entry)
+pub type Line =
+  | receipt(Receipt)
+  | split(Split)
+  | disposal(Disposal)
+  | corrected(Reason, Entry)  // It has the new entry.
+  | voided(Reason, Entry)     // It has the entry as it last stood.
 
 pub Line is Bytes { is_saved = true }
 
@@ -91,7 +96,7 @@ pub fn Line.entry(self) -> Entry {
     :receipt(receipt) => :receipt(receipt)
     :split(split) => :split(split)
     :disposal(disposal) => :disposal(disposal)
-    :corrected(_, entry) => entry
+    :corrected(_, entry) | :voided(_, entry) => entry
   }
 }
 

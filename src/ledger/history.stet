@@ -43,6 +43,10 @@ pub fn History.of(take lines: List<Line>) -> History {
         at = place_of(in_force, entry.kind(), entry.id()) else fail Inconsistent {}
         in_force[at] = standing
       }
+      :voided(_, entry) => {
+        at = place_of(in_force, entry.kind(), entry.id()) else fail Inconsistent {}
+        _ = in_force.remove(at)
+      }
     }
   }
 
@@ -56,6 +60,7 @@ pub fn History.apply(edit self, change: Change) -> Line {
   match change {
     :enter(entry) => @enter(entry)
     :correct(reason, entry) => @correct(reason, entry)
+    :void(reason, kind, id) => @void(reason, kind, id)
   }
 }
 
@@ -81,6 +86,16 @@ fn History.correct(edit self, reason: Reason, entry: Entry) -> Line {
   @ledger = rebuild(in_force)
   @in_force = in_force
   line = Line.corrected(reason, entry)
+  @lines.push(line)
+  line
+}
+
+fn History.void(edit self, reason: Reason, kind: Kind, id: Id) -> Line {
+  at = place_of(@in_force, kind, id) else fail Objection.no_entry(kind, id)
+  var in_force = copy @in_force
+  line = Line.voided(reason, in_force.remove(at).entry)
+  @ledger = rebuild(in_force)
+  @in_force = in_force
   @lines.push(line)
   line
 }

@@ -78,3 +78,37 @@ test "a correction is refused with the first entry that it would break, which ma
     expect objection_to(:correct("a slip", entry)) is :conflict(refused, _) and refused == first
   }
 }
+
+test "entries can be voided from the last to the first, and then recorded again" {
+  var history = sample(), expected = sample_entries()
+  while expected.pop() is some(entry) {
+    expect history.apply(:void("a slip", entry.kind(), entry.id())) == :voided("a slip", entry)
+    expect_in_force(history, expected)
+  }
+
+  for entry in sample_entries() { _ = history.apply(:enter(entry)) }
+  expect_in_force(history, sample_entries())
+  expect history.in_force.map(standing => standing.number) == [11, 12, 13, 14, 15]
+}
+
+test "a void withdraws the entry as it last stood, and a later one goes at the end" {
+  var history = sample(), expected = sample_entries()
+  _ = history.apply(:correct("a slip", disposal("D", 45)))
+  expect history.apply(:void("kept", :disposal, "D")) == :voided("kept", disposal("D", 45))
+  expect history.apply(:void("kept", :disposal, "D")) fails Objection(:no_entry(:disposal, "D"))
+  expect history.apply(:correct("a slip", disposal("D", 40))) fails Objection(:no_entry(_, _))
+
+  again = split("D", 35, [("F", 1), ("G", 1)])
+  _ = history.apply(:enter(again))
+  _ = expected.remove(3)
+  expect_in_force(history, expected + [again])
+}
+
+test "a void is refused if there's no such entry, or if another rests on it" {
+  expect objection_to(:void("a slip", :receipt, "B")) == :no_entry(:receipt, "B")
+  expect objection_to(:void("a slip", :split, "D")) == :no_entry(:split, "D")
+
+  (entries, at) = (sample_entries(), each(0..3))
+  expect objection_to(:void("a slip", entries[at].kind(), entries[at].id()))
+    == :conflict(entries[at + 1], :unknown(entries[at + 1].id()))
+}

@@ -55,6 +55,7 @@ test "only an accepted receipt creates a ledger" {
   expect enter(disposal("A", 0)) fails Problem(:no_ledger)
   expect enter(receipt("A", 0, "Mo-99", reference: 400)) fails sources.Refusal(_)
   expect record("lab", :correct("a slip", receipt("A", 0))) fails Problem(:no_ledger)
+  expect record("lab", :void("a slip", :receipt, "A")) fails Problem(:no_ledger)
   expect not io.exists("lab")
 }
 
@@ -86,6 +87,7 @@ test "a journal is refused if its lines break a rule" {
   line = each(
     Line.of(receipt("A", 1)),
     Line.of(disposal("Z", 1)),
+    Line.voided("a slip", disposal("A", 1)),
     Line.corrected("a slip", disposal("A", 1)),
     Line.corrected("a slip", receipt("A", 0, "Mo-99", reference: 400)),
   )
