@@ -368,6 +368,21 @@ test "a refused void says why, and records nothing" with scenarios {
   })
 }
 
+test "the history can be numbered, or cut down to the entries in force" with scenarios {
+  with_corrected_receipt(() => {
+    expect output_of("history --current") == right_s1_line + s1_split_line
+    expect output_of("history --current --numbered") == "3 {right_s1_line}2 {s1_split_line}"
+
+    _ = output_of(void_s1_split)
+    expect output_of("history --numbered")
+      == "1 {wrong_s1_line}2 {s1_split_line}3 {s1_correction_line}4 {s1_void_line}"
+    expect output_of("history --current --numbered") == "3 {right_s1_line}"
+
+    _ = output_of("void receipt S1 --reason 'never arrived'")
+    expect output_of("history --current") == ""
+  })
+}
+
 table Action | arguments: Str {
   receive    | "receive B Co-60 1GBq --reference 2020-01-01 --on 2020-03-01"
   split      | "split A B=1 C=3 --on 2021-01-01"

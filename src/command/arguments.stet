@@ -17,7 +17,7 @@ internal type Command =
   | void(kind: Kind, id: Text, Voiding)  // withdraw a source's receipt, split or disposal
   | activity(id: Text?, Query)  // report one source's activity, or the whole inventory's
   | sensitivity(id: Text?, Query)  // report how those activities depend on each half-life
-  | history  // list every line that was confirmed, in the order that they were recorded
+  | history(Listing)  // list every line that was confirmed, in the order that they were recorded
   | chains  // list the built-in chains, in the form that receive takes
 
 internal data Receiving {
@@ -40,6 +40,11 @@ internal data Query {
   unit: Text = "Bq",  // Bq, kBq, MBq, GBq, TBq, PBq, nCi, uCi, mCi, Ci or kCi
 }
 
+internal data Listing {
+  current: Bool,   // list only the entries in force, as they stand
+  numbered: Bool,  // begin each line with its number in the full history
+}
+
 pub Arguments is cli.Cli { ledger as "--ledger FOLDER", command as "COMMAND" }
 
 pub Receiving is cli.Cli {
@@ -49,3 +54,4 @@ pub Receiving is cli.Cli {
 pub Dated is cli.Cli { on as "--on DATE", correct as "--correct REASON" }
 pub Voiding is cli.Cli { reason as "--reason REASON" }
 pub Query is cli.Cli { on as "--on DATE", unit as "--unit UNIT" }
+pub Listing is cli.Cli

@@ -98,7 +98,7 @@ fn perform(folder: Path, command: Command) -> Text {
     )
     :activity(id, query) => report(folder, id, query, :activities)
     :sensitivity(id, query) => report(folder, id, query, :sensitivities)
-    :history => list_history(folder)
+    :history(listing) => reports.history_lines(journal.read(folder), listing)
     :chains => reports.catalog_lines()
   }
 }
@@ -122,8 +122,4 @@ fn report(folder: Path, id: Text?, query: Query, detail: Detail) -> Text {
   source_id = notation.parse_id(word)
   source = ledger.sources.get(source_id) else fail Refusal.unknown(source_id)
   measurements.source_report(source_id, source, request)
-}
-
-fn list_history(folder: Path) -> Text {
-  journal.read(folder).lines.map(line => reports.line_text(line)).join("")
 }

@@ -1,9 +1,10 @@
 // The text that the commands print.
 import ledger/entries { Line }
-import ledger/history { Objection }
+import ledger/history { History, Objection }
 import ledger/sources { Refusal }
 import ledger/wording
 import physics/catalog
+import ./arguments { Listing }
 
 // A line's confirmation, which is also how the history lists it.
 internal fn line_text(line: Line) -> Text {
@@ -13,6 +14,23 @@ internal fn line_text(line: Line) -> Text {
     :corrected(reason, _) => "corrected ({reason}): {usual}\n"
     :voided(reason, _) => "voided ({reason}): {usual}\n"
   }
+}
+
+internal fn history_lines(history: History, listing: Listing) -> Text {
+  var text = ""
+  if listing.current {
+    for standing in history.in_force {
+      if listing.numbered { text.add("{standing.number} ") }
+      text.add("{wording.entry_line(standing.entry)}\n")
+    }
+  } else {
+    for i, line in history.lines {
+      if listing.numbered { text.add("{i + 1} ") }
+      text.add(line_text(line))
+    }
+  }
+
+  text
 }
 
 internal fn objection_text(objection: Objection) -> Text {
