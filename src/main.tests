@@ -383,6 +383,40 @@ test "the history can be numbered, or cut down to the entries in force" with sce
   })
 }
 
+test "a report can look back to before a correction or a void" with scenarios {
+  with_corrected_receipt(() => {
+    _ = output_of(void_s1_split)
+    expect output_of("activity S1b --on 2027-01-07 --unit MBq --as-of 2") == """
+      On 2027-01-07: S1b is held
+      source  nuclide  activity (MBq)
+      S1b     Sr-90    23436.44
+      S1b     Y-90     23442.39
+      S1b     total    46878.83
+
+      """
+    expect output_of("history --as-of 2") == wrong_s1_line + s1_split_line
+    expect output_of("history --current --numbered --as-of 3")
+      == "3 {right_s1_line}2 {s1_split_line}"
+    expect run_command("sensitivity S1b --on 2027-01-07 --as-of 1")
+      == complaint(1, "there's no source S1b")
+  })
+}
+
+test "--as-of takes the number of a line in the history" with scenarios {
+  report = each("history", "activity --on 2027-01-07", "sensitivity A --on 2027-01-07")
+  with_ledger(() => {
+    expect output_of("{report} --as-of 1") == output_of(report)
+    for beyond in ["2", "99999999999999999999"] {
+      expect run_command("{report} --as-of {beyond}") == complaint(1, "the history has only 1 line")
+    }
+
+    for mistake in ["0", "-1", "1.5", "last"] {
+      expect run_command("--ledger typo {report} --as-of {mistake}")
+        == complaint(2, "\"{mistake}\" isn't a whole number from 1 up")
+    }
+  })
+}
+
 table Action | arguments: Str {
   receive    | "receive B Co-60 1GBq --reference 2020-01-01 --on 2020-03-01"
   split      | "split A B=1 C=3 --on 2021-01-01"

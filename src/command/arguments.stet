@@ -38,11 +38,13 @@ internal data Voiding {
 internal data Query {
   on: Date,           // the date to report on
   unit: Text = "Bq",  // Bq, kBq, MBq, GBq, TBq, PBq, nCi, uCi, mCi, Ci or kCi
+  as_of: Text?,       // answer as when the history had this many lines
 }
 
 internal data Listing {
   current: Bool,   // list only the entries in force, as they stand
   numbered: Bool,  // begin each line with its number in the full history
+  as_of: Text?,    // answer as when the history had this many lines
 }
 
 pub Arguments is cli.Cli { ledger as "--ledger FOLDER", command as "COMMAND" }
@@ -53,5 +55,9 @@ pub Receiving is cli.Cli {
 
 pub Dated is cli.Cli { on as "--on DATE", correct as "--correct REASON" }
 pub Voiding is cli.Cli { reason as "--reason REASON" }
-pub Query is cli.Cli { on as "--on DATE", unit as "--unit UNIT" }
-pub Listing is cli.Cli
+
+pub Query is cli.Cli {
+  on as "--on DATE", unit as "--unit UNIT", as_of as "--as-of N"
+}
+
+pub Listing is cli.Cli { as_of as "--as-of N" }

@@ -1,5 +1,6 @@
-// How the officer writes activities, chains, ids, parts and reasons.
+// How the officer writes activities, chains, ids, parts, reasons and line numbers.
 import ledger/entries { Id, Part, Reason }
+import ledger/history { LineNumber }
 import ledger/shares { Weight }
 import physics/catalog
 import physics/chains {
@@ -108,4 +109,14 @@ fn parse_weight(digits: Str?) -> Weight? { Weight.of(try (try digits).to_int()) 
 
 internal fn parse_reason(text: Str) -> Reason {
   Reason.of(text) else fail invalid(text, "can't be a reason, which is one line of printable text")
+}
+
+internal fn parse_line_number(text: Str) -> LineNumber {
+  digits = text.trim_prefix("+")
+  if digits.bytes.all(byte => byte.is_digit()) and digits.bytes.any(byte => byte != '0') {
+    // A number that's too large for an Int isn't a mistake. It's beyond any history.
+    return digits.to_int() else Int.max_value()
+  }
+
+  fail invalid(text, "isn't a whole number from 1 up")
 }

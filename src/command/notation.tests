@@ -104,6 +104,13 @@ test "reasons" {
   expect parse_reason(bad) fails Invalid { .. }
 }
 
+test "line numbers" {
+  expect parse_line_number(each("7", "007", "+7")) == 7
+  expect parse_line_number("9".repeat(each(19, 400))) == Int.max_value()
+  text = each("", "0", "-1", "1.5", "1e3", " 1", "one", "0".repeat(30), "-" + "9".repeat(30))
+  expect parse_line_number(text) fails Invalid { .. }
+}
+
 test "a mistyped chain is refused, or else reads back as it's shown" (position: u8, typo: Char) {
   var chars = "Mo-99=65.94h,Tc-99m=6.007h@87.6%".char_list()
   chars[Int(position) % chars.size] = typo

@@ -6,7 +6,7 @@ import error
 import io
 import system
 import ledger/entries { Change, Disposal, Entry, Parts, Receipt, Split }
-import ledger/history { Inconsistent, Objection }
+import ledger/history { History, Inconsistent, Objection }
 import ledger/inventory { Detail }
 import ledger/journal
 import ledger/sources { Refusal }
@@ -98,7 +98,7 @@ fn perform(folder: Path, command: Command) -> Text {
     )
     :activity(id, query) => report(folder, id, query, :activities)
     :sensitivity(id, query) => report(folder, id, query, :sensitivities)
-    :history(listing) => reports.history_lines(journal.read(folder), listing)
+    :history(listing) => reports.history_lines(read_as_of(folder, listing.as_of), listing)
     :chains => reports.catalog_lines()
   }
 }
@@ -117,9 +117,15 @@ fn record(folder: Path, change: Change) -> Text {
 
 fn report(folder: Path, id: Text?, query: Query, detail: Detail) -> Text {
   request = measurements.Request { date: query.on, unit: notation.parse_unit(query.unit), detail }
-  ledger = journal.read(folder).ledger
+  ledger = read_as_of(folder, query.as_of).ledger
   word = id else return measurements.inventory_report(ledger, request)
   source_id = notation.parse_id(word)
   source = ledger.sources.get(source_id) else fail Refusal.unknown(source_id)
   measurements.source_report(source_id, source, request)
+}
+
+fn read_as_of(folder: Path, as_of: Text?) -> History {
+  word = as_of else return journal.read(folder)
+  number = notation.parse_line_number(word)
+  journal.read(folder).as_of(number)
 }

@@ -39,6 +39,7 @@ internal fn objection_text(objection: Objection) -> Text {
     :unchanged(entry) => "the entry already reads: {wording.entry_line(entry)}"
     :conflict(entry, refusal) =>
       "this entry would then be refused ({refusal_text(refusal)}): {wording.entry_line(entry)}"
+    :ends_at(size) => "the history has only {size.with_noun("line", "lines")}"
   }
 }
 

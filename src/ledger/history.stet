@@ -9,10 +9,13 @@ import ./wording
 // An entry in force. `number` is that of the line that last set it, counting from 1.
 pub data Standing { number: Int, entry: Entry }
 
+pub type LineNumber = Int where it >= 1
+
 pub type Objection =
   | no_entry(Kind, Id)
   | unchanged(Entry)
   | conflict(Entry, Refusal)  // This is the first entry in force that would be refused.
+  | ends_at(Size)             // The history has only this many lines.
 
 // The lines break a rule, so this program didn't record them.
 pub data Inconsistent {}
@@ -52,6 +55,12 @@ pub fn History.of(take lines: List<Line>) -> History {
 
   ledger = rebuild(in_force) catch _ { fail Inconsistent {} }
   History { lines, in_force, ledger }
+}
+
+// Returns the history as it was when this line was its last.
+pub fn History.as_of(self, number: LineNumber) -> History {
+  if number > @lines.size { fail Objection.ends_at(@lines.size) }
+  History.of(copy @lines[..number])
 }
 
 // Returns the line that it added. Fails with a Refusal for a new entry that doesn't fit, and with
