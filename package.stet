@@ -9,3 +9,9 @@ folder src/command trusted
 limits src/main.stet
   may edit $--ledger, ledger
   only src/ledger/journal may use files
+
+// This script writes a large journal for the built program to read.
+limits test/large.stet
+  may edit ledger
+  may run $PROGRAM *
+  only test/large may use files
