@@ -724,43 +724,74 @@ fn ModelSource.activities(self, day: Int) -> (F64, F64) {
 
 fn date(day: Int) -> Text { "2020-01-0{day}" }
 
+data ModelEntry { id: Text, on: Int, details: Details }
+
+type Details =
+  | receipt(kilobecquerels: Int, reference: Int)
+  | split(Label, Weight, Label, Weight)
+  | disposal
+
+fn Step.entry(self, model: [ModelSource]) -> ModelEntry {
+  // If every receipt was voided, there's no source to pick.
+  ids: List<Text> = if model.is_empty() { ["a"] } else { model.map(source => source.id) }
+  match self {
+    :receive(label, on, reference) => ModelEntry {
+      id: label.name,
+      on,
+      details: :receipt(1, reference),
+    }
+    :split(pick, on, left, left_weight, right, right_weight) => ModelEntry {
+      id: ids[Int(pick) % ids.size],
+      on,
+      details: :split(left, left_weight, right, right_weight),
+    }
+    :dispose(pick, on) => ModelEntry { id: ids[Int(pick) % ids.size], on, details: :disposal }
+  }
+}
+
+fn ModelEntry.command(self) -> Text {
+  start = match @details {
+    :receipt(kilobecquerels, reference) =>
+      "receive {@id} X-1=2d,Y-1=1d@50% {kilobecquerels}kBq --reference {date(reference)}"
+    :split(left, left_weight, right, right_weight) =>
+      "split {@id} {left.name}={left_weight} {right.name}={right_weight}"
+    :disposal => "dispose {@id}"
+  }
+
+  "{start} --on {date(@on)}"
+}
+
+// Returns whether the entry should be accepted.
+fn take_entry(edit model: List<ModelSource>, entry: ModelEntry) -> Bool {
+  (id, on, ids) = (entry.id, entry.on, model.map(source => source.id))
+  if entry.details is :receipt(kilobecquerels, reference) {
+    if ids.has(id) { return false }
+    (becquerels, pure_on) = (1000.0 * F64(kilobecquerels), min(on, reference))
+    model.push(ModelSource { id, becquerels, reference, pure_on, first_day: on })
+    return true
+  }
+
+  at = ids.find(id) else return false
+  whole = copy model[at]
+  if whole.last_day is not none or on < whole.first_day { return false }
+  if entry.details is :split(left, left_weight, right, right_weight) {
+    if left == right or ids.has(left.name) or ids.has(right.name) { return false }
+    model[at].last_day = on - 1
+    for (label, weight) in [(left, left_weight), (right, right_weight)] {
+      becquerels = whole.becquerels * F64(weight) / F64(left_weight + right_weight)
+      model.push(ModelSource { ..whole, id: label.name, becquerels, first_day: on })
+    }
+  } else {
+    model[at].last_day = on
+  }
+
+  true
+}
+
 // Returns the step's command, its day, and whether it should be accepted.
 fn take_step(edit model: List<ModelSource>, step: Step) -> (Text, Int, Bool) {
-  ids = model.map(source => source.id)
-  match step {
-    :receive(label, on, reference) => {
-      id = label.name
-      if not ids.has(id) {
-        pure_on = min(on, reference)
-        model.push(ModelSource { id, becquerels: 1000.0, reference, pure_on, first_day: on })
-      }
-
-      dates = "--reference {date(reference)} --on {date(on)}"
-      ("receive {id} X-1=2d,Y-1=1d@50% 1kBq {dates}", on, not ids.has(id))
-    }
-    :split(pick, on, left, left_weight, right, right_weight) => {
-      at = Int(pick) % model.size
-      whole = copy model[at]
-      are_new = left != right and not ids.has(left.name) and not ids.has(right.name)
-      is_accepted = are_new and whole.last_day is none and whole.first_day <= on
-      if is_accepted {
-        model[at].last_day = on - 1
-        for (label, weight) in [(left, left_weight), (right, right_weight)] {
-          becquerels = whole.becquerels * F64(weight) / F64(left_weight + right_weight)
-          model.push(ModelSource { ..whole, id: label.name, becquerels, first_day: on })
-        }
-      }
-
-      parts = "{left.name}={left_weight} {right.name}={right_weight}"
-      ("split {whole.id} {parts} --on {date(on)}", on, is_accepted)
-    }
-    :dispose(pick, on) => {
-      edit source = model[Int(pick) % model.size]
-      is_accepted = source.last_day is none and source.first_day <= on
-      if is_accepted { source.last_day = on }
-      ("dispose {source.id} --on {date(on)}", on, is_accepted)
-    }
-  }
+  entry = step.entry(model)
+  (entry.command(), entry.on, take_entry(edit model, entry))
 }
 
 // Returns each row's source and nuclide, and its activity.
@@ -823,5 +854,180 @@ test "the inventory agrees with a plain model, and no entry changes an earlier r
 
       before = after
     }
+  })
+}
+
+// A correction or a void picks one of the entries so far, whether or not it's still in force. A
+// correction uses as many of its values as that kind of entry has.
+type Move =
+  | enter(Step)
+  | correct(pick: u8, on: Day, reference: Day, Label, Weight, Label, Weight)
+  | void(pick: u8)
+
+type Moves = List<Move> where it.size <= 8
+
+fn ModelEntry.kind(self) -> Str {
+  match @details {
+    :receipt(_, _) => "receipt"
+    :split(_, _, _, _) => "split"
+    :disposal => "disposal"
+  }
+}
+
+fn ModelEntry.line(self) -> Text {
+  rest = match @details {
+    :receipt(kilobecquerels, reference) =>
+      "received {@id}: X-1=2d,Y-1=1d@50%, {kilobecquerels}000Bq on {date(reference)}"
+    :split(left, left_weight, right, right_weight) =>
+      "split {@id}: {left.name}={left_weight} {right.name}={right_weight}"
+    :disposal => "disposed of {@id}"
+  }
+
+  "{date(@on)} {rest}\n"
+}
+
+// `in_force` has each entry with the number of the line that last set it.
+data Book {
+  lines: List<Text> = [],
+  entered: List<ModelEntry> = [],
+  in_force: List<(Int, ModelEntry)> = [],
+}
+
+// Returns the sources, and the first entry that's refused.
+fn Book.replay(self) -> (List<ModelSource>, ModelEntry?) {
+  var model = List<ModelSource>()
+  for (_, entry) in @in_force {
+    if not take_entry(edit model, entry) { return (model, entry) }
+  }
+
+  (model, none)
+}
+
+fn Book.place_of(self, entry: ModelEntry) -> Size? {
+  @in_force.find_where(((_, other)) => other.id == entry.id and other.kind() == entry.kind())
+}
+
+// Returns the move's command. If there's a change to try, this makes it, whether or not the entries
+// then fit, and returns the first day that it may affect.
+fn Book.attempt(edit self, move: Move) -> (Text, Int?) {
+  number = @lines.size + 1
+  match move {
+    :enter(step) => {
+      entry = step.entry(@replay().0)
+      @entered.push(entry)
+      @in_force.push((number, entry))
+      @lines.push(entry.line())
+      (entry.command(), entry.on)
+    }
+    :correct(pick, on, reference, left, left_weight, right, right_weight) => {
+      picked = @entered[Int(pick) % @entered.size]
+      details: Details = match picked.details {
+        :receipt(_, _) => :receipt(left_weight, reference)
+        :split(_, _, _, _) => :split(left, left_weight, right, right_weight)
+        :disposal => :disposal
+      }
+
+      entry = ModelEntry { id: picked.id, on, details }
+      command = "{entry.command()} --correct 'slip {number}'"
+      at = @place_of(entry) else return (command, none)
+      (_, wrong) = replace(edit @in_force[at], (number, entry))
+      @lines.push("corrected (slip {number}): {entry.line()}")
+      (command, if wrong == entry { none } else { min(on, wrong.on) })
+    }
+    :void(pick) => {
+      picked = @entered[Int(pick) % @entered.size]
+      command = "void {picked.kind()} {picked.id} --reason 'slip {number}'"
+      (_, wrong) = @in_force.remove(@place_of(picked) else return (command, none))
+      @lines.push("voided (slip {number}): {wrong.line()}")
+      (command, wrong.on)
+    }
+  }
+}
+
+// Runs a move, and compares its answer with the model's. Returns the first day that it may affect,
+// or none if it was refused.
+fn make_move(edit book: Book, move: Move) -> Int? {
+  var next = copy book
+  (command, first_day) = next.attempt(move)
+  result = run_command(command)
+  scenarios.power_loss()
+  refused = next.replay().1
+  if first_day is none or refused is not none {
+    expect result.exit_code == 1 and result.stdout == ""
+    if move is not :enter(_) and refused is some(entry) {
+      expect result.stderr.ends_with(entry.line())
+    }
+
+    return none
+  }
+
+  expect result.exit_code == 0 and result.stdout == next.lines[book.lines.size]
+  book = next
+  first_day
+}
+
+// The source a is split into b and c, and c is disposed of.
+fn begin_book() -> Book {
+  var book = Book {}
+  for step in [Step.receive(:a, 2, 1), :split(0, 3, :b, 1, :c, 3), :dispose(2, 5)] {
+    expect make_move(edit book, :enter(step)) is not none
+  }
+
+  book
+}
+
+test "corrections and voids agree with the plain model, and change no earlier report" (moves: Moves)
+    with scenarios {
+  set_time_limit(120s)
+  scenarios.run(main, autostart: false, () => {
+    var book = begin_book(), before = daily_reports()
+    for move in moves {
+      first_day = make_move(edit book, move)
+      expect output_of("history") == book.lines.join("")
+      expect output_of("history --current --numbered")
+        == book.in_force.map(((number, entry)) => "{number} {entry.line()}").join("")
+
+      after = daily_reports()
+      for i, report in after {
+        expect_rows(report, model_rows(book.replay().0, i + 1))
+        if first_day is none or first_day is some(day) and i + 1 < day {
+          expect report == before[i]
+        }
+      }
+
+      before = after
+    }
+  })
+}
+
+fn answers(queries: [Text], options: Str) -> List<CommandResult> {
+  queries.map(query => run_command("{query} {options}"))
+}
+
+test "reports are a new ledger's, and --as-of gives every earlier answer again" (
+  moves: Moves,
+  day: Day,
+  label: Label,
+) with scenarios {
+  set_time_limit(120s)
+  reports: List<Text> = [
+    "activity --on {date(day)}",
+    "sensitivity --on {date(day)}",
+    "sensitivity {label.name} --on {date(day)}",
+    "history --current",
+  ]
+  queries = reports + ["history", "history --current --numbered"]
+  scenarios.run(main, autostart: false, () => {
+    var book = begin_book(), earlier = Map<Int, List<CommandResult>>()
+    earlier[book.lines.size] = answers(queries, "")
+    for move in moves {
+      if make_move(edit book, move) is not none { earlier[book.lines.size] = answers(queries, "") }
+    }
+
+    for number, expected in earlier { expect answers(queries, "--as-of {number}") == expected }
+
+    if book.in_force.is_empty() { return }  // A new ledger needs a receipt.
+    for (_, entry) in book.in_force { _ = output_of("{entry.command()} --ledger new") }
+    expect answers(reports, "") == answers(reports, "--ledger new")
   })
 }
