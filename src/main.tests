@@ -424,10 +424,24 @@ table Action | arguments: Str {
   report     | "activity --on 2023-01-01"
 }
 
+// Each of these rules out Action.split, and is ruled out by it.
+table Amendment | arguments: Str {
+  correct       | "receive A Sr-90 1MBq --reference 2020-01-01 --on 2021-06-01 --correct late"
+  void          | "void receipt A --reason 'never arrived'"
+}
+
 test "two commands at once act as if one ran after the other" with scenarios {
   set_time_limit(120s)
   (first, second) = (each(Action.all), each(Action.all))
   with_ledger(() => check_concurrent(first.arguments, second.arguments, reads: ["history"]))
+}
+
+test "a correction or a void takes its turn with any other command" with scenarios {
+  set_time_limit(120s)
+  amendment = each(Amendment.all).arguments
+  other = each(Action.split.arguments, Action.report.arguments, each(Amendment.all).arguments)
+  (first, second) = each((amendment, other), (other, amendment))
+  with_ledger(() => check_concurrent(first, second, reads: ["history"]))
 }
 
 test "several first receipts at once all go into one ledger" with scenarios {
@@ -450,6 +464,19 @@ test "whatever fails, an entry is whole or absent, and kept if it was confirmed"
   with_ledger(() => check_all_or_nothing(action.arguments, reads: ["history"], ignored_files: [
     "ledger/journal.end",
   ]))
+}
+
+test "whatever fails, a correction or a void is whole or absent, and is safe to repeat"
+    with scenarios {
+  set_time_limit(120s)
+  amendment = each(Amendment.all)
+  with_ledger(
+    () => check_all_or_nothing(
+      amendment.arguments,
+      reads: ["history", Action.report.arguments],
+      ignored_files: [note_path],
+    )
+  )
 }
 
 test "whatever fails while the ledger is created, it can be used afterward" with scenarios {
@@ -494,10 +521,13 @@ test "an entry that was written just before a kill is kept once the history has 
 
 test "whatever fails in a command, what's reported next survives a power cut" with scenarios {
   set_time_limit(120s)
-  action = each(Action.receive, Action.split, Action.dispose)
+  command = each(
+    each(Action.receive, Action.split, Action.dispose).arguments,
+    each(Amendment.all).arguments,
+  )
   report = each("history", Action.report.arguments)
   with_ledger(() => {
-    _ = simulate(() => run_command(action.arguments))
+    _ = simulate(() => run_command(command))
     shown = output_of(report)
     scenarios.power_loss()
     expect output_of(report) == shown
