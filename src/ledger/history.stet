@@ -2,7 +2,11 @@
 // of those entries.
 pub module
 
+part proofs/sessions
+
+import time { Date }
 import ./entries { Change, Entry, Id, Kind, Line, Reason }
+import ./inventory { Detail }
 import ./sources { Ledger, Refusal }
 import ./wording
 
@@ -86,7 +90,51 @@ spec fn begins_with(lines: [Line], start: [Line]) -> Bool {
 pub proof fn looking_back_gives_what_was(earlier: History, later: History) {
   require earlier.lines.size >= 1, begins_with(later.lines, earlier.lines)
 
-  claim later.as_of(earlier.lines.size) returns was and identical(was, earlier)
+  claim identical(later.as_of(earlier.lines.size), earlier)
+}
+
+// Before both of a correction's dates, the same sources are held as without it, and each has the
+// same activities and slopes.
+pub proof fn correction_changes_no_earlier_activity(
+  before: History,
+  after: History,
+  reason: Reason,
+  entry: Entry,
+  id: Id,
+  date: Date,
+  detail: Detail,
+) {
+  require identical(after.lines, before.lines + [Line.corrected(reason, entry)])
+  require date < entry.date()
+  require position(before.in_force, entry.kind(), entry.id()) is some(at)
+    and date < before.in_force[at].entry.date()
+
+  claim sources.agree_on(before.ledger, after.ledger, date)
+  claim if before.ledger.sources.get(id) is some(was)
+      and after.ledger.sources.get(id) is some(now)
+      and was.is_held_on(date)
+      and inventory.measure(was, date, detail) returns earlier
+      and inventory.measure(now, date, detail) returns holding {
+    identical(holding, earlier)
+  }
+
+  place = position(before.in_force, entry.kind(), entry.id()) else return
+  sessions_agree(before.in_force, after.in_force, place, date)
+  prove sources.is_matched(before.ledger, after.ledger, id, date)
+}
+
+// A void leaves its source no entry of that kind, so it can't be repeated.
+pub proof fn void_leaves_no_such_entry(
+  before: History,
+  after: History,
+  reason: Reason,
+  entry: Entry,
+) {
+  require identical(after.lines, before.lines + [Line.voided(reason, entry)])
+
+  claim position(after.in_force, entry.kind(), entry.id()) is none
+
+  entries_are_unique(before.in_force, entry.kind(), entry.id())
 }
 
 // The ledger is built once, from the entries that are left in force. To build it again at each
@@ -231,20 +279,4 @@ fn rebuild(in_force: [Standing]) -> Ledger {
   }
 
   ledger
-}
-
-proof fn no_line_mends_another(lines: [Line], count: Int) {
-  require 0 <= count <= lines.size
-
-  claim if left_in_force(lines[..count]) is none { left_in_force(lines) is none }
-
-  if count < lines.size { no_line_mends_another(lines[..lines.size - 1], count) }
-}
-
-proof fn no_entry_mends_another(in_force: [Standing], count: Int) {
-  require 0 <= count <= in_force.size
-
-  claim if session(in_force[..count]) is none { session(in_force) is none }
-
-  if count < in_force.size { no_entry_mends_another(in_force[..in_force.size - 1], count) }
 }

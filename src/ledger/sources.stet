@@ -1,6 +1,8 @@
 // The ledger: every source that there has been, and the rules for adding an entry.
 pub module
 
+part proofs/agreement
+
 import time { Date }
 import ./entries { Disposal, Entry, Id, Part, Receipt, Split }
 import ./shares { Share }
@@ -114,6 +116,12 @@ spec fn was_split(before: Ledger, after: Ledger, split: Split) -> Bool {
     }
 }
 
+spec fn adds_only_parts(before: Ledger, after: Ledger, split: Split) -> Bool {
+  every id, _ in after.sources {
+    before.sources.has(id) or any part in split.parts { part.id == id }
+  }
+}
+
 // On each date on which the source would have been held, either it is or its parts are.
 pub proof fn split_leaves_no_gap_or_overlap(whole: Source, part: Source, on: Date, date: Date) {
   require whole.fate is :held, whole.since <= on, part.fate is :held, part.since == on
@@ -191,6 +199,7 @@ fn Ledger.split(edit self, split: Split) {
   claim succeeds
     == (is_available(old self, split.id, split.date) and are_new(old self, split.parts))
   claim if succeeds { was_split(old self, self, split) } else { identical(self, old self) }
+  claim if succeeds { adds_only_parts(old self, self, split) }
   claim every date: Date {
     if date < split.date { holds_the_same(old self, self, date) }
   }
@@ -204,6 +213,10 @@ fn Ledger.split(edit self, split: Split) {
     invariant @sources.size == start.size + i
     invariant every id, source in start { identical(@sources.get(id), some(source)) }
     invariant every id, source in @sources { start.has(id) or source.since == split.date }
+    invariant every id, _ in @sources {
+      start.has(id) or any j in 0..i { split.parts[j].id == id }
+    }
+
     invariant every j in i..split.parts.size { not @sources.has(split.parts[j].id) }
     invariant every j in 0..i {
       identical(
