@@ -120,7 +120,6 @@ pub proof fn correction_changes_no_earlier_activity(
 
   place = position(before.in_force, entry.kind(), entry.id()) else return
   sessions_agree(before.in_force, after.in_force, place, date)
-  prove sources.is_matched(before.ledger, after.ledger, id, date)
 }
 
 // A void leaves its source no entry of that kind, so it can't be repeated.

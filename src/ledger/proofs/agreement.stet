@@ -45,7 +45,7 @@ pub proof fn entry_keeps_agreement(first: Ledger, second: Ledger, entry: Entry, 
     is_matched(one, other, id, date) and is_matched(other, one, id, date)
   } by {
     entry_keeps_match(first, second, entry, id, date)
-    entry_keeps_match(second, first, entry, id, date)
+    entry_keeps_match(second, first, entry, id, date)  // The other direction is its mirror image.
   }
 }
 
@@ -81,7 +81,6 @@ proof fn split_keeps_match(
   claim is_matched(one, other, id, date)
 
   if first.sources.has(id) or not one.sources.has(id) or date < split.date { return }
-  prove identical(first.sources[split.id].share, second.sources[split.id].share)
   one.sources[id].share.numerator.equals_by_value(other.sources[id].share.numerator)
   one.sources[id].share.denominator.equals_by_value(other.sources[id].share.denominator)
 }

@@ -31,11 +31,9 @@ proof fn sessions_agree(first: [Standing], second: [Standing], at: Int, date: Da
   some(one) = session(first[..last]) else return
   some(other) = session(second[..last]) else return
   if at == last {
-    prove identical(first[..last], second[..last])
     sources.later_entries_agree(one, first[last].entry, second[last].entry, date)
   } else {
     sessions_agree(first[..last], second[..last], at, date)
-    prove identical(first[last], second[last])
     sources.entry_keeps_agreement(one, other, first[last].entry, date)
   }
 }
