@@ -1,6 +1,6 @@
 # Decaying Source Inventory
 
-`sources` keeps a laboratory's ledger of sealed sources. It records receipts, splits and disposals in a journal, and reports the activity of one source or of the whole inventory on any date, with daughters by the Bateman equations.
+`sources` keeps a laboratory's ledger of sealed sources. It records receipts, splits and disposals in a journal, and reports the activity of one source or of the whole inventory on any date, with daughters by the Bateman equations. A wrong entry can be corrected or voided, and stays on the record.
 
 ## Use
 `stet build -o tmp/sources` builds it. With that on your PATH:
@@ -27,33 +27,50 @@ The last prints this. A sensitivity is the percentage by which the activity chan
 
       sources receive G1 Mo-99=65.94h,Tc-99m=6.007h@87.6% 2Ci --reference 2027-01-08 --on 2027-01-05
 
-- **The ledger** is the folder ./ledger, or the one that `--ledger FOLDER` names. The first receipt creates it. To back it up, copy the whole folder while no command is running.
-- **Exit codes** are 1 if the ledger refuses the command, 2 for a mistake in the command line, 3 if the ledger is missing or damaged or the disk fails, and 4 if the command was carried out but its output was lost. After a crash or a 3, repeat the command, which is refused if the entry was kept. `history` shows that too, but a disk that has failed a write can show an entry and still lose it.
+- **Correcting.** Give the whole command as it should have been, with `--correct REASON`. It replaces that source's receipt, split or disposal in its place, and carries through to the source's parts. Anything but the source's id can change:
+
+      sources receive S1 Sr-90 3.7MBq --reference 2020-01-01 --on 2020-02-01 --correct "misread the certificate"
+
+- **Voiding.** `void receipt ID`, `void split ID` and `void disposal ID` withdraw that entry. Reports count only the *entries in force*: those not voided, as last corrected, in their original order. A correction or a void is refused if any of those would then be refused, and the message gives the first. Put that one right first.
+
+      sources void disposal S1a --reason "it was S7 that went"
+
+- **The record.** `history` lists every line that was confirmed, wrong ones included. `--current` lists only the entries in force. `--numbered` gives each line's number in the full history, which for an entry in force is that of the line that last set it.
+- **Looking back.** With `--as-of N`, `activity`, `sensitivity` and `history` answer as they did when the history had N lines.
+- **The ledger** is the folder ./ledger, or the one that `--ledger FOLDER` names. The first receipt creates it. To back it up, copy the whole folder while no command is running. Once it has a correction or a void, a version from before those commands refuses it.
+- **Exit codes** are 1 if the ledger refuses the command, 2 for a mistake in the command line, 3 if the ledger is missing or damaged or the disk fails, and 4 if the command was carried out but its output was lost. After a crash or a 3, repeat the command, which is refused if the entry, correction or void was kept. `history` shows that too, but a disk that has failed a write can show an entry and still lose it.
 
 The code has three layers: src/physics, src/ledger and src/command.
 
 ## What's proved
+The first six are about a ledger of entries in force.
 - **Entries.** An entry is accepted exactly when its new ids are unused, its source is there to split or dispose of, and a receipt's parent comes to at most 1e40 Bq on arrival. A refused entry changes no source.
 - **Receipts and disposals.** A receipt adds one source, which holds all of its material from its date. A disposal marks one source as disposed of on its date. Neither changes any other source.
 - **Splits.** The parts get exact fractions of the same material, in proportion to their weights, which add up to the source's. They take its place on the split's date, with no gap or overlap, and no other source changes.
 - **Zeros.** Once a source is disposed of, it stays so, and every split of it is refused. Each of a source's nuclides measures zero after its disposal, from its split on, and before it was held.
 - **The past.** An entry changes no source's activities or sensitivities on any date before its own, and the sources that it adds measure zero then.
 - **Activities.** A chain's parent, and so a one-member chain, is computed as exactly A₀ × exp(−ln 2 × t / T), in floating point. A held source's total is the sum of its fraction of each member's activity, with daughters from the reference date or the arrival, whichever is earlier. If its chain names no nuclide twice, it has that fraction under each one's name.
-- **Recording.** An entry is confirmed only after the ledger has accepted it and the log has reported it synced. A command writes at most one record, and a report writes none. The program's own code never removes or replaces a file.
-- **Replay.** An entry's bytes decode to the same entry. A run's ledger is always what its records give, and a session's records give exactly that session's ledger.
+- **The entries in force.** The ledger is exactly what a new one would be, given only the entries in force.
+- **Corrections and voids.** One is accepted exactly when its source has such an entry in force, every entry in force is then still accepted, and a correction changes the entry's line. A correction takes that entry's place, a void removes it and leaves the source none of that kind, and no other entry changes. A refused one changes nothing in the history.
+- **A correction and the past.** Before both its old and its new date, the same sources are held as without it, with the same activities and sensitivities.
+- **Nothing is erased.** An accepted command adds one line to the end of the history, and changes no other. Looking back to line N gives exactly the lines, the entries in force and the ledger that there were then.
+- **Recording.** An entry, a correction or a void is written only if it was accepted, and confirmed only after the log has reported it synced. A command writes at most one record, and a report writes none. The program's own code never removes or replaces a file.
+- **Replay.** A line's bytes decode to the same line. A run's lines are what its records give, a session's records give exactly that session's lines, and the lines alone decide the ledger.
 
-The proofs say nothing of a run that panics, and they rely on Stet's libraries. They begin at an entry that has been parsed, and end at one source's activities in becquerels, before those are added up or printed.
+The proofs say nothing of a run that panics, and they rely on Stet's libraries. They begin at a command that has been parsed, and end at the history and at one source's activities in becquerels, before those are added up or printed.
 
 ## What's only tested
 - The daughters' activities and the sensitivities. For chains of up to 20 members, with equal, close and distant half-lives, the printed digits are compared with 400-digit arithmetic. So are those of sources that arrived before or after their reference date.
-- Turning a part's exact fraction into a float, and adding up the inventory, which round. In the tests, splits change totals by less than one part in 10¹². The whole program's activity reports are compared with a plain model's, on generated entries.
-- That each run is given all of the log's records, in order, and that confirmed entries survive kills, power cuts, disk faults and simultaneous commands. So does what a report has shown, unless the disk had failed a write. That the checks below notice damage and partial restores. A ledger that the first version wrote still gives the same reports.
+- Turning a part's exact fraction into a float, and adding up the inventory, which round. In the tests, splits change totals by less than one part in 10¹². The whole program's activity reports and history are compared with a plain model's, on generated entries, corrections and voids.
+- That the printed reports are a new ledger's, that `--as-of` prints every earlier answer again, and that a refusal gives the right entry's line. These use generated commands too.
+- That each command takes under a second with 5,000 entries and 1,000 corrections, on the built-in chains. A report's time grows with its rows: the whole inventory's `sensitivity` took half a second for 5,000 radium sources, so more parts or longer chains can take it over a second.
+- That each run is given all of the log's records, in order, and that confirmed entries, corrections and voids survive kills, power cuts, disk faults and simultaneous commands. So does what a report has shown, unless the disk had failed a write. That the checks below notice damage and partial restores. A ledger that the first version wrote still gives the same reports, and can be corrected.
 - Every unit of activity and of time, against its definition. That includes turning a half-life into the days of T above.
-- Reading the command line, which refuses a chain that names a nuclide twice, and printing the reports.
+- Reading the command line, which refuses a chain that names a nuclide twice, and wording the lines and the reports.
 - The built-in chains, though not against a data table. A test fails if any figure changes, and each parent's half-life agrees within 5% with its specific activity, which is also from memory.
 
 ## What's checked on each run
-Each run checks the journal's checksums and the ledger's rules as it replays it, and refuses a damaged one. It also refuses a journal that was emptied, or has lost entries from its end, but only as far as the file journal.end can show that, which notes the length after each write:
+Each run checks the journal's checksums, that each correction or void had an entry to act on, and that the entries now in force keep the ledger's rules, and refuses a damaged journal. It also refuses a journal that was emptied, or has lost entries from its end, but only as far as the file journal.end can show that, which notes the length after each write:
 - If journal.end is missing or damaged, the command warns on standard error, and goes on with the entries before any cut or damage at the journal's end. Compare `history` with your records before you try to record anything, since that ends the warnings by writing a new note. Even an entry that's refused can do so.
 - An entry is noted before it's confirmed, and the command warns if the disk fails to save the note. The loss of an entry that was never noted isn't noticed. Nor is any loss if journal.end was replaced by an older copy too, as when the whole folder is.
 - If there's no backup of a journal that was cut short, remove journal.end to go on with the entries that are left.
