@@ -47,7 +47,7 @@ The first six are about a ledger of entries in force.
 - **Entries.** An entry is accepted exactly when its new ids are unused, its source is there to split or dispose of, and a receipt's parent comes to at most 1e40 Bq on arrival. A refused entry changes no source.
 - **Receipts and disposals.** A receipt adds one source, which holds all of its material from its date. A disposal marks one source as disposed of on its date. Neither changes any other source.
 - **Splits.** The parts get exact fractions of the same material, in proportion to their weights, which add up to the source's. They take its place on the split's date, with no gap or overlap, and no other source changes.
-- **Zeros.** Once a source is disposed of, it stays so, and every split of it is refused. Each of a source's nuclides measures zero after its disposal, from its split on, and before it was held.
+- **Zeros.** Once a source is disposed of, no later entry undoes that (only a void does), and every split of it is refused. Each of a source's nuclides measures zero after its disposal, from its split on, and before it was held.
 - **The past.** An entry changes no source's activities or sensitivities on any date before its own, and the sources that it adds measure zero then.
 - **Activities.** A chain's parent, and so a one-member chain, is computed as exactly A₀ × exp(−ln 2 × t / T), in floating point. A held source's total is the sum of its fraction of each member's activity, with daughters from the reference date or the arrival, whichever is earlier. If its chain names no nuclide twice, it has that fraction under each one's name.
 - **The entries in force.** The ledger is exactly what a new one would be, given only the entries in force.
