@@ -1,7 +1,7 @@
 # Notes
 
 ## Open questions about the spec
-None.
+- What if a split's activities come to exactly the source's, so that the `rest` would be empty? It's refused, as a weight of 0 or a receipt of 0 Bq is. To use a source up, make the last part the `rest`.
 
 ## Rules that must always hold
 The *entries in force* are those that weren't voided, as last corrected, in their original order. The rules about sources, here and below, apply to them alone.
@@ -14,6 +14,8 @@ The *entries in force* are those that weren't voided, as last corrected, in thei
 6. A refused entry, correction or void changes nothing. An accepted entry changes no activity before its own date, and a correction none before the earlier of its old and new dates.
 7. Every activity and sensitivity report is exactly what a new ledger would give that had only the entries in force.
 8. Nothing is erased: the history only grows, and nothing that's recorded later changes an answer `--as-of N`.
+9. A part that was given an activity has that activity of the parent on the day of its split, to the digits that a report shows.
+10. Splits by weight, and ledgers that earlier versions wrote, give the same lines and answers as they did then.
 
 ## Other rules
 - Dates are whole days, and a year is 365.25 of them. They aren't compared with today's, so a future one is accepted.
@@ -22,11 +24,14 @@ The *entries in force* are those that weren't voided, as last corrected, in thei
 - A source holds nothing before the date of its receipt, even if it was certified earlier.
 - A source may arrive before its reference date. Its parent's activity is then worked backward, and its daughters grow in from its arrival.
 - A split has two parts or more, and uses the source up: from that date it reports zero, and its parts report their shares.
+- A split by activity is refused, with exit code 1, unless its activities come to less than the source has of its parent on that day. The message says how much that is.
+- That comparison takes each activity to the 15 digits that a line shows, and likewise the parent's activity in all that was received. So the unit doesn't matter, and 0.3Bq and 0.7Bq leave nothing of 1Bq.
+- When an earlier entry is corrected, a part that was given an activity keeps it, and the `rest` takes up the difference. If that would leave it nothing, the correction is refused.
 - Entries may be recorded out of date order, but a split or a disposal can't be dated before its source was held. A source that was split or disposed of takes no further entry, whatever the date.
 - An id is one word, and is compared character by character, so ids that look alike can differ. It's taken while any entry in force uses it, even after a disposal. Otherwise it's unknown, and free.
 - A receipt keeps the half-lives that it was recorded with. If receipts give one nuclide different half-lives, the inventory has one total for it, and a sensitivity to each. The same length in another unit isn't a different one.
 - A chain is one line of descent, with up to 20 different nuclides. Decays that branch off it aren't followed.
-- An activity in Bq, whether certified or on arrival, can't exceed 1e40. A certified one can't be under 1e-40, and a half-life's number has the same range.
+- An activity in Bq, whether certified or on arrival, can't exceed 1e40. A certified one can't be under 1e-40, and a part's stated activity and a half-life's number have the same range.
 - Reports have seven significant digits. An activity under 1e-100 Bq is shown as 0, and has no sensitivity.
 - The inventory lists only the sources that are held on the date. Asking for any other by its id gives zeros and the reason.
 - A command waits for another that's writing to the same ledger.
