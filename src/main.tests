@@ -721,6 +721,28 @@ test "a ledger from the first version gives the same history and inventory" with
   })
 }
 
+// Likewise, the last version that could only split by weights wrote this one.
+const amended_ledger = embed "golden_amended/"
+
+test "splits that an earlier version corrected or voided read as they did" with scenarios {
+  scenarios.run(main, autostart: false, () => {
+    for (name, contents) in amended_ledger { write_file("ledger/{name}", contents) }
+    expect run_command("history") == CommandResult {
+      stdout: """
+        2020-02-01 received S: Sr-90=28.79y,Y-90=64.05h, 37000000Bq on 2020-01-01
+        2021-01-01 split S: A=1 B=3
+        2022-01-01 split B: C=1 D=9223372036854775807
+        voided (unsplit): 2022-01-01 split B: C=1 D=9223372036854775807
+        corrected (thirds): 2021-01-02 split S: A=2 B=3 E=5
+
+        """,
+    }
+
+    expect output_of("activity A --on 2024-01-01").contains("Sr-90    6720591\n")
+    expect output_of("activity C --on 2024-01-01 --as-of 3").contains("Sr-90    2.73243e-12\n")
+  })
+}
+
 // A plain model of the whole program, which shares no code with it. With so few ids and days,
 // entries often name the same source or fall on the same day.
 type Label = a | b | c | d | e

@@ -1,0 +1,2 @@
+
+4190836250 356 6 1 15
