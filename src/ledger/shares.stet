@@ -55,6 +55,41 @@ pub fn Share.divide(self, weights: [Weight]) -> List<Share> {
   parts
 }
 
+// How much of `total` this share is, to the nearest whole number.
+pub fn Share.of(self, total: Integer) -> Integer {
+  @numerator.mul(total).div_rounded(@denominator, :half_up) else panic("no denominator is 0")
+}
+
+// Returns a share for each amount, which is that much of `total`. The one that's none gets the rest
+// of this share. Returns none if the amounts would leave it nothing.
+pub fn Share.carve(self, total: Integer, amounts: [Integer?]) -> List<Share>? {
+  require amounts.count(amount => amount is none) == 1
+  require amounts.all(amount => amount is not some(stated) or stated.sign() > 0)
+
+  var taken = Integer.from_int(0)
+  for amount in amounts {
+    if amount is some(stated) { taken = taken.add(stated) }
+  }
+
+  if taken.compare(@of(total)) >= 0 { return none }
+
+  // Exact quotients would lengthen the fractions at every split, and a stock source may have
+  // thousands. So the amounts' shares are rounded down, too finely to show, and the rest has that.
+  fine = @with_denominator_from(total.mul(total).shl(64))
+  one = (fine.denominator.div_rem_floor(total) else panic("something was taken from it")).quotient
+  rest = fine.numerator.sub(one.mul(taken))
+  amounts.map(amount => Share {
+    numerator: if amount is some(stated) { one.mul(stated) } else { rest },
+    denominator: fine.denominator,
+  })
+}
+
+// The same fraction, with a denominator of at least `least`.
+fn Share.with_denominator_from(self, least: Integer) -> Share {
+  if @denominator.compare(least) >= 0 { return self }
+  Share { numerator: @numerator.mul(least), denominator: @denominator.mul(least) }
+}
+
 pub fn Share.to_float(self) -> F64 {
   @numerator.divide_to_float(@denominator) else panic("a share is between 0 and 1")
 }
@@ -69,4 +104,29 @@ test "neither huge weights nor many splits overflow" {
   var share = Share.whole()
   for _ in 0..200 { share = share.divide([Int.max_value(), Int.max_value()])[0] }
   expect share.to_float() == (0.5).powi(200)
+}
+
+fn carved(share: Share, total: Int, amounts: [Int?]) -> List<Share>? {
+  share.carve(Integer.from_int(total), amounts.map(amount => amount.map(n => Integer.from_int(n))))
+}
+
+test "amounts are carved out of a share, and the rest has what they leave" {
+  half = Share.whole().divide([1, 1])[0]
+  parts = carved(half, 80, [10, none, 25]) else panic("half of 80 is more than 35")
+  expect parts.map(part => part.to_float()) == [0.125, 0.0625, 0.3125]
+  expect carved(half, 80, [none, 39]) is not none
+  expect carved(half, 80, [15, each(25, 26), none]) is none
+  expect carved(half, 0, [1, none]) is none
+}
+
+test "carving a share again and again doesn't lengthen its fraction" {
+  var rest = Share.whole()
+  for day in 0..200 {
+    total = 1_000_003 - day
+    parts = carved(rest, total, [7, none]) else panic("there's plenty")
+    expect parts[0].of(Integer.from_int(total)) == Integer.from_int(7)
+    rest = parts[1]
+  }
+
+  expect rest.denominator.magnitude.bit_length() <= 2 * 20 + 64
 }
