@@ -32,7 +32,10 @@ fn wide() -> List<Line> {
 // One source is split again and again, and each correction of its receipt reaches every part.
 fn deep() -> List<Line> {
   splits = List.filled_by(entry_count - 1, i => {
-    parts = [Part { id: "S{i + 1}", weight: 999 }, Part { id: "P{i}", weight: 1 }]
+    parts = [
+      Part { id: "S{i + 1}", portion: :weight(999) },
+      Part { id: "P{i}", portion: :weight(1) },
+    ]
     Line.split(Split { id: "S{i}", date, parts })
   })
 

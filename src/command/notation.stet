@@ -102,7 +102,7 @@ internal fn parse_part(text: Str) -> Part {
   (id, digits) = text.cut_last('=')
   weight = parse_weight(digits)
     else fail invalid(text, "isn't ID=WEIGHT, with a whole weight from 1 to {Int.max_value()}")
-  Part { id: parse_id(id), weight }
+  Part { id: parse_id(id), portion: :weight(weight) }
 }
 
 fn parse_weight(digits: Str?) -> Weight? { Weight.of(try (try digits).to_int()) }

@@ -80,7 +80,7 @@ expect parse_chain(chain_of(20)).members().size == 20
 expect parse_chain(chain_of(21)) fails Invalid { .. }
 
 test "parts" {
-  expect parse_part("A=1=25") == Part { id: "A=1", weight: 25 }
+  expect parse_part("A=1=25") == Part { id: "A=1", portion: :weight(25) }
   text = each("A", "A=", "=1", "A=0", "A=-1", "A=0.5", "A B=1", "A=9223372036854775808")
   expect parse_part(text) fails Invalid { .. }
 }

@@ -52,6 +52,10 @@ internal fn refusal_text(refusal: Refusal) -> Text {
     :not_held_until(id, since) => "{id} wasn't held until {since}"
     :too_long_before_reference(id) =>
       "{id} would have been impossibly active on arrival, so long before its reference date"
+    :nothing_left(id, on, becquerels) => {
+      activity = wording.certified_text(becquerels)
+      "{id} has {activity} of its parent nuclide on {on}, and the parts have to come to less"
+    }
   }
 }
 

@@ -3,6 +3,7 @@ pub module
 
 import bytes { Bytes }
 import time { Date }
+import physics/chains { Quantity }
 import physics/decay { Certificate }
 import ./shares { Weight }
 
@@ -46,8 +47,28 @@ pub data Receipt { id: Id, date: Date, certificate: Certificate }
 pub data Split { id: Id, date: Date, parts: Parts }
 pub data Disposal { id: Id, date: Date }
 
-pub data Part { id: Id, weight: Weight }
-pub type Parts = List<Part> where it.size >= 2
+pub data Part { id: Id, portion: Portion }
+
+// An activity is that of the chain's parent, in becquerels, on the day of the split.
+pub type Portion = weight(Weight) | activity(Quantity) | rest
+
+pub type Parts = List<Part> where it.size >= 2 and (is_by_weight(it) or is_by_activity(it))
+
+pub fn is_by_weight(parts: [Part]) -> Bool { parts.all(part => part.portion is :weight(_)) }
+
+fn is_by_activity(parts: [Part]) -> Bool {
+  parts.all(part => part.portion is not :weight(_))
+    and parts.count(part => part.portion is :rest) == 1
+}
+
+pub Part is Bytes {
+  version = 2
+  fn upgrade(take old: PartV1) -> Part { Part { id: old.id, portion: :weight(old.weight) } }
+}
+
+// A part as it was saved when every split was by weights.
+data PartV1 { id: Id, weight: Weight }
+pub PartV1 is Bytes
 
 // The date on which the daughters begin to grow in. That's the reference date, unless the source
 // arrived before it, as a precalibrated one does.

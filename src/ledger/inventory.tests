@@ -1,5 +1,6 @@
-import physics/chains { HalfLife, TimeUnit }
-import ./samples { day, disposal, ledger_of, receipt, split }
+import physics/chains { HalfLife, Quantity, TimeUnit }
+import ./entries { Portion }
+import ./samples { day, disposal, ledger_of, receipt, split, split_into }
 import ./shares { Weight }
 import ./sources { Ledger }
 
@@ -41,6 +42,45 @@ test "a part takes its share of the daughters that have already grown in" {
   part = measure(ledger.sources["B"], day(100), :activities)
   expect whole.by_nuclide["Y-90"].becquerels > 990.0
   expect part.by_nuclide["Y-90"].becquerels == whole.by_nuclide["Y-90"].becquerels / 4.0
+}
+
+fn parent_of(source: Source, number: Int) -> F64 {
+  name = source.receipt.certificate.chain.parent.name
+  measure(source, day(number), :activities).by_nuclide[name].becquerels
+}
+
+// It splits one of the held sources by weights, or else draws that many 65,537ths of its activity.
+data Draw { source: u8, days_later: u8, weights: [Weight; 2]?, amount: u16, is_rest_first: Bool }
+
+test "a part has its stated activity on its day, and no total or slope changes on any date" (
+  draws: List<Draw>,
+  on: u16,
+) {
+  unsplit = ledger_of([receipt("A", 3, "Pb-210")])
+  var ledger = copy unsplit
+  for number, draw in draws {
+    held = ledger.sources.keys().filter(id => ledger.sources[id].fate is :held)
+    id = held[Int(draw.source) % held.size]
+    date = time.days_between(day(0), ledger.sources[id].since) + draw.days_later
+    (part, rest): (Id, Id) = ("{number}.part", "{number}.rest")
+    if draw.weights is some(weights) {
+      ledger.apply(split(id, date, [(part, weights[0]), (rest, weights[1])]))
+      continue
+    }
+
+    // The command line refuses less than 1e-40 Bq.
+    had = parent_of(ledger.sources[id], date)
+    stated = Quantity.of(had * (F64(draw.amount) + 1.0) / 65_537.0) else continue
+    var parts: List<(Id, Portion)> = [(part, :activity(stated)), (rest, :rest)]
+    if draw.is_rest_first { parts.reverse() }
+    ledger.apply(split_into(id, date, parts))
+    expect (parent_of(ledger.sources[part], date) - stated).abs() <= 2e-14 * stated
+    expect (parent_of(ledger.sources[rest], date) - (had - stated)).abs() <= 2e-14 * had
+  }
+
+  (actual, expected) = (whole_inventory(ledger, on), whole_inventory(unsplit, on))
+  expect_same(actual.total, expected.total)
+  for name, reading in expected.by_nuclide { expect_same(actual.by_nuclide[name], reading) }
 }
 
 test "a disposal changes nothing up to its date, and leaves zero after it" {

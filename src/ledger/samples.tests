@@ -2,7 +2,7 @@
 import time { Date }
 import physics/catalog
 import physics/decay { Certificate }
-import ./entries { Disposal, Entry, Id, Part, Receipt, Split }
+import ./entries { Disposal, Entry, Id, Part, Portion, Receipt, Split }
 import ./shares { Weight }
 import ./sources { Ledger }
 
@@ -18,10 +18,14 @@ pub fn receipt(id: Id, on: Int, parent: Str = "Sr-90", reference: Int = 0) -> En
 }
 
 pub fn split(id: Id, on: Int, parts: [(Id, Weight)]) -> Entry {
+  split_into(id, on, parts.map(((part, weight)) => (part, Portion.weight(weight))))
+}
+
+pub fn split_into(id: Id, on: Int, parts: [(Id, Portion)]) -> Entry {
   :split(Split {
     id,
     date: day(on),
-    parts: parts.map(((part, weight)) => Part { id: part, weight }),
+    parts: parts.map(((part, portion)) => Part { id: part, portion }),
   })
 }
 

@@ -55,6 +55,25 @@ pub fn Share.divide(self, weights: [Weight]) -> List<Share> {
   parts
 }
 
+// Whether `parts` add up to exactly `whole`.
+pub spec fn add_up_to(whole: Share, parts: [Share]) -> Bool {
+  first = parts.first() else return false
+  every part in parts { part.denominator.value() == first.denominator.value() }
+    and parts.sum(part => part.numerator.value()) * whole.denominator.value()
+      == whole.numerator.value() * first.denominator.value()
+}
+
+// Whether this share of `total` is `amount`, to the nearest whole number.
+pub spec fn Share.comes_to(self, total: Int, amount: Int) -> Bool {
+  error = amount * @denominator.value() - total * @numerator.value()
+  0 - @denominator.value() < 2 * error <= @denominator.value()
+}
+
+// Whether this share of `total` is more than `amount`, to the nearest whole number.
+pub spec fn Share.exceeds(self, total: Int, amount: Int) -> Bool {
+  2 * total * @numerator.value() >= (2 * amount + 1) * @denominator.value()
+}
+
 // How much of `total` this share is, to the nearest whole number.
 pub fn Share.of(self, total: Integer) -> Integer {
   @numerator.mul(total).div_rounded(@denominator, :half_up) else panic("no denominator is 0")

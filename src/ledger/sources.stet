@@ -4,7 +4,9 @@ pub module
 part proofs/agreement
 
 import time { Date }
+import ./counts
 import ./entries { Disposal, Entry, Id, Part, Receipt, Split }
+import ./portions
 import ./shares { Share }
 
 pub type Fate = held | split(Date) | disposed(Date)
@@ -34,6 +36,7 @@ pub type Refusal =
   | already_disposed(Id, Date)
   | not_held_until(Id, Date)
   | too_long_before_reference(Id)
+  | nothing_left(Id, Date, becquerels: F64)  // That's all that it has of its parent on that date.
 
 // The sources are in the order of their entries.
 pub type Ledger { pub readonly sources: Map<Id, Source> = Map() }
@@ -59,11 +62,18 @@ spec fn are_new(ledger: Ledger, parts: [Part]) -> Bool {
   }
 }
 
+spec fn can_split(ledger: Ledger, split: Split) -> Bool {
+  whole = ledger.sources.get(split.id) else return false
+  is_available(ledger, split.id, split.date)
+    and are_new(ledger, split.parts)
+    and portions.fit(whole.share, whole.receipt.certificate.plain_decay(split.date), split.parts)
+}
+
 spec fn accepts(ledger: Ledger, entry: Entry) -> Bool {
   match entry {
     :receipt(receipt) =>
       not ledger.sources.has(receipt.id) and receipt.certificate.is_computable_on(receipt.date)
-    :split(split) => is_available(ledger, split.id, split.date) and are_new(ledger, split.parts)
+    :split(split) => can_split(ledger, split)
     :disposal(disposal) => is_available(ledger, disposal.id, disposal.date)
   }
 }
@@ -101,12 +111,13 @@ spec fn was_disposed_of(before: Ledger, after: Ledger, disposal: Disposal) -> Bo
 // other source appears or changes.
 spec fn was_split(before: Ledger, after: Ledger, split: Split) -> Bool {
   whole = before.sources.get(split.id) else return false
+  parent = whole.receipt.certificate.plain_decay(split.date)
   after.sources.get(split.id) is some(rest)
     and identical(rest, Source { ..whole, fate: :split(split.date) })
     and after.sources.size == before.sources.size + split.parts.size
     and leaves_others_alone(before, after, split.id)
     and any part_shares: List<Share> {
-      shares.divides(whole.share, split.parts.map(part => part.weight), part_shares)
+      portions.divides(whole.share, parent, split.parts, part_shares)
         and every i, part in split.parts {
           identical(
             after.sources.get(part.id),
@@ -196,8 +207,7 @@ fn Ledger.receive(edit self, receipt: Receipt) {
 }
 
 fn Ledger.split(edit self, split: Split) {
-  claim succeeds
-    == (is_available(old self, split.id, split.date) and are_new(old self, split.parts))
+  claim succeeds == can_split(old self, split)
   claim if succeeds { was_split(old self, self, split) } else { identical(self, old self) }
   claim if succeeds { adds_only_parts(old self, self, split) }
   claim every date: Date {
@@ -206,7 +216,12 @@ fn Ledger.split(edit self, split: Split) {
 
   whole = @available(split.id, split.date)
   @check_new_ids(split.parts)
-  part_shares = whole.share.divide(split.parts.map(part => part.weight))
+  parent = whole.receipt.certificate.parent_on(split.date)
+  part_shares = portions.divide(whole.share, parent, split.parts) else {
+    becquerels = counts.to_becquerels(whole.share.of(counts.of(parent)))
+    fail Refusal.nothing_left(split.id, split.date, becquerels)
+  }
+
   @sources[split.id].fate = :split(split.date)
   spec start = @sources
   for i, part in split.parts {

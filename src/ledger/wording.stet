@@ -2,8 +2,8 @@
 pub module
 
 import printf
-import physics/chains { Chain, HalfLife, Nuclide, Quantity }
-import ./entries { Entry }
+import physics/chains { Chain, HalfLife, Nuclide }
+import ./entries { Entry, Portion }
 
 pub fn entry_line(entry: Entry) -> Text {
   match entry {
@@ -14,10 +14,18 @@ pub fn entry_line(entry: Entry) -> Text {
       "{receipt.date} received {receipt.id}: {chain}, {activity} on {certificate.reference}"
     }
     :split(split) => {
-      parts = split.parts.map(part => "{part.id}={part.weight}").join(" ")
+      parts = split.parts.map(part => "{part.id}={portion_text(part.portion)}").join(" ")
       "{split.date} split {split.id}: {parts}"
     }
     :disposal(disposal) => "{disposal.date} disposed of {disposal.id}"
+  }
+}
+
+fn portion_text(portion: Portion) -> Text {
+  match portion {
+    :weight(weight) => "{weight}"
+    :activity(becquerels) => certified_text(becquerels)
+    :rest => "rest"
   }
 }
 
@@ -37,7 +45,5 @@ pub fn nuclide_text(nuclide: Nuclide) -> Text {
   "{nuclide.name}={half_life_text(nuclide.half_life)}"
 }
 
-// Fifteen digits give back the certificate's figure, without the rounding of its conversion.
-pub fn certified_text(becquerels: Quantity) -> Text {
-  "{printf.format_double(becquerels, 'g', 15)}Bq"
-}
+// Fifteen digits give back the figure that was stated, without the rounding of its conversion.
+pub fn certified_text(becquerels: F64) -> Text { "{printf.format_double(becquerels, 'g', 15)}Bq" }

@@ -43,12 +43,18 @@ pub fn Certificate.slopes(self, pure_on: Date, date: Date) -> List<List<F64>> {
   }, List.filled(members.size, 1.0))
 }
 
+pub fn Certificate.parent_on(self, date: Date) -> F64 {
+  claim identical(result, @plain_decay(date))
+
+  parent_activity(self, @chain.parent.half_life.in_days(), date)
+}
+
 // Whether the parent's activity is within the range of quantities on a date. Before the reference
 // date it's more than was certified, without any bound.
 pub fn Certificate.is_computable_on(self, date: Date) -> Bool {
   claim result == (@plain_decay(date) <= 1e40)
 
-  parent_activity(self, @chain.parent.half_life.in_days(), date) <= chains.largest_quantity
+  @parent_on(date) <= chains.largest_quantity
 }
 
 fn activities_with<T: Smooth + Plain>(
