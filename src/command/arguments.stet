@@ -12,7 +12,8 @@ internal data Arguments {
 internal type Command =
   // record a new source, as in S1 Sr-90 37MBq
   | receive(id: Text, chain: Text, activity: Text, Receiving)
-  | split(id: Text, parts: List<Text>, Dated)  // divide a source by weights, as in S1 S1a=1 S1b=3
+  // divide a source by weights, as in S1 S1a=1 S1b=3, or by activities, as in S1 S1a=10MBq S1b=rest
+  | split(id: Text, parts: List<Text>, Dated)
   | dispose(id: Text, Dated)  // record a source's disposal
   | void(kind: Kind, id: Text, Voiding)  // withdraw a source's receipt, split or disposal
   | activity(id: Text?, Query)  // report one source's activity, or the whole inventory's

@@ -1,5 +1,5 @@
 // How the officer writes activities, chains, ids, parts, reasons and line numbers.
-import ledger/entries { Id, Part, Reason }
+import ledger/entries { Id, Part, Parts, Portion, Reason }
 import ledger/history { LineNumber }
 import ledger/shares { Weight }
 import physics/catalog
@@ -97,15 +97,31 @@ internal fn parse_id(text: Str) -> Id {
   Id.of(text) else fail invalid(text, "can't be an id, which has to be one word")
 }
 
-// Reads ID=WEIGHT.
-internal fn parse_part(text: Str) -> Part {
-  (id, digits) = text.cut_last('=')
-  weight = parse_weight(digits)
-    else fail invalid(text, "isn't ID=WEIGHT, with a whole weight from 1 to {Int.max_value()}")
-  Part { id: parse_id(id), portion: :weight(weight) }
+internal fn parse_parts(words: [Text]) -> Parts {
+  parts = words.map(word => parse_part(word))
+  if parts.size < 2 { fail Invalid { message: "a split needs at least two parts" } }
+  Parts.of(parts) else fail Invalid {
+    message: "a split takes weights alone, or else activities and exactly one rest",
+  }
 }
 
-fn parse_weight(digits: Str?) -> Weight? { Weight.of(try (try digits).to_int()) }
+// Reads ID=WEIGHT, ID=ACTIVITY or ID=rest.
+fn parse_part(text: Str) -> Part {
+  (id, word) = text.cut_last('=')
+  portion = parse_portion(word) else fail invalid(
+    text,
+    "isn't ID=WEIGHT, with a whole weight from 1 to {Int.max_value()}, or ID=ACTIVITY or ID=rest",
+  )
+  Part { id: parse_id(id), portion }
+}
+
+// It's meant as an activity if it has a unit, and then this fails with what's wrong with that.
+fn parse_portion(text: Str?) -> Portion? {
+  word = try text
+  if word == "rest" { return :rest }
+  if cut_unit(word) is not none { return :activity(parse_activity(word)) }
+  :weight(try Weight.of(try word.to_int()))
+}
 
 internal fn parse_reason(text: Str) -> Reason {
   Reason.of(text) else fail invalid(text, "can't be a reason, which is one line of printable text")

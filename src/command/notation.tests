@@ -85,6 +85,25 @@ test "parts" {
   expect parse_part(text) fails Invalid { .. }
 }
 
+test "parts with an activity, and the rest" {
+  expect parse_part(each("A=37MBq", "A=37 MBq", "A=1mCi", "A=3.7e7Bq"))
+    == Part { id: "A", portion: :activity(37e6) }
+  expect parse_part("rest=1=rest") == Part { id: "rest=1", portion: :rest }
+  text = each("rest", "=rest", "A=Rest", "A=MBq", "A=0Bq", "A=-1Bq", "A=1e41Bq", "A=1mBq", "A=1e3")
+  expect parse_part(text) fails Invalid { .. }
+}
+
+test "a split has weights alone, or activities and one rest" {
+  portions: List<Text> = List.filled_by(each(0..=4), _ => each("2", "2Bq", "rest"))
+  (weights, rests) = (portions.count(word => word == "2"), portions.count(word => word == "rest"))
+  words = portions.map(word => "A={word}")
+  if words.size >= 2 and (weights == words.size or (weights == 0 and rests == 1)) {
+    expect parse_parts(words).size == words.size
+  } else {
+    expect parse_parts(words) fails Invalid { .. }
+  }
+}
+
 test "reasons" {
   good = each("x", " as typed ", "--on was wrong", "fel källa (se \"7\"): 5 µCi")
   expect parse_reason(good) == good

@@ -5,7 +5,7 @@ import cli
 import error
 import io
 import system
-import ledger/entries { Change, Disposal, Entry, Parts, Receipt, Split }
+import ledger/entries { Change, Disposal, Entry, Receipt, Split }
 import ledger/history { History, Inconsistent, Objection }
 import ledger/inventory { Detail }
 import ledger/journal
@@ -83,8 +83,7 @@ fn perform(folder: Path, command: Command) -> Text {
       record(folder, change_for(:receipt(receipt), dates.correct))
     }
     :split(id, words, dated) => {
-      parts = Parts.of(words.map(word => notation.parse_part(word)))
-        else fail Invalid { message: "a split needs at least two parts" }
+      parts = notation.parse_parts(words)
       split = Split { id: notation.parse_id(id), date: dated.on, parts }
       record(folder, change_for(:split(split), dated.correct))
     }
