@@ -891,10 +891,31 @@ type Label = a | b | c | d | e
 type Day = Int where 1 <= it <= 6
 type Weight = Int where 1 <= it <= 9
 
+// In a split by activity, one part is the rest, and the other's weight picks its activity.
+type Form = weights | rest_first | rest_last
+
+// None of these is a simple fraction of another, so a source has exactly one of them only on the
+// day that it was given it. On other days, rounding would decide such a tie.
+fn stated(weight: Weight) -> F64 { F64(1000 * weight + 13) / 10.0 }
+
+fn parts_text(
+  form: Form,
+  left: Label,
+  left_weight: Weight,
+  right: Label,
+  right_weight: Weight,
+) -> Text {
+  match form {
+    :weights => "{left.name}={left_weight} {right.name}={right_weight}"
+    :rest_first => "{left.name}=rest {right.name}={stated(right_weight)}Bq"
+    :rest_last => "{left.name}={stated(left_weight)}Bq {right.name}=rest"
+  }
+}
+
 // A split or a disposal picks one of the sources so far, whether or not it's still there.
 type Step =
   | receive(Label, on: Day, reference: Day)
-  | split(pick: u8, on: Day, Label, Weight, Label, Weight)
+  | split(pick: u8, on: Day, Form, Label, Weight, Label, Weight)
   | dispose(pick: u8, on: Day)
 
 type Steps = List<Step> where it.size <= 6
@@ -922,7 +943,7 @@ data ModelEntry { id: Text, on: Int, details: Details }
 
 type Details =
   | receipt(kilobecquerels: Int, reference: Int)
-  | split(Label, Weight, Label, Weight)
+  | split(Form, Label, Weight, Label, Weight)
   | disposal
 
 fn Step.entry(self, model: [ModelSource]) -> ModelEntry {
@@ -934,10 +955,10 @@ fn Step.entry(self, model: [ModelSource]) -> ModelEntry {
       on,
       details: :receipt(1, reference),
     }
-    :split(pick, on, left, left_weight, right, right_weight) => ModelEntry {
+    :split(pick, on, form, left, left_weight, right, right_weight) => ModelEntry {
       id: ids[Int(pick) % ids.size],
       on,
-      details: :split(left, left_weight, right, right_weight),
+      details: :split(form, left, left_weight, right, right_weight),
     }
     :dispose(pick, on) => ModelEntry { id: ids[Int(pick) % ids.size], on, details: :disposal }
   }
@@ -947,8 +968,8 @@ fn ModelEntry.command(self) -> Text {
   start = match @details {
     :receipt(kilobecquerels, reference) =>
       "receive {@id} X-1=2d,Y-1=1d@50% {kilobecquerels}kBq --reference {date(reference)}"
-    :split(left, left_weight, right, right_weight) =>
-      "split {@id} {left.name}={left_weight} {right.name}={right_weight}"
+    :split(form, left, left_weight, right, right_weight) =>
+      "split {@id} {parts_text(form, left, left_weight, right, right_weight)}"
     :disposal => "dispose {@id}"
   }
 
@@ -968,11 +989,20 @@ fn take_entry(edit model: List<ModelSource>, entry: ModelEntry) -> Bool {
   at = ids.find(id) else return false
   whole = copy model[at]
   if whole.last_day is not none or on < whole.first_day { return false }
-  if entry.details is :split(left, left_weight, right, right_weight) {
+  if entry.details is :split(form, left, left_weight, right, right_weight) {
     if left == right or ids.has(left.name) or ids.has(right.name) { return false }
+    had = whole.activities(on).0
+    (left_amount, right_amount) = match form {
+      :weights => (F64(left_weight), F64(right_weight))
+      :rest_first => (had - stated(right_weight), stated(right_weight))
+      :rest_last => (stated(left_weight), had - stated(left_weight))
+    }
+
+    // The rest has to get more than this model's own rounding.
+    if min(left_amount, right_amount) < 1e-9 { return false }
     model[at].last_day = on - 1
-    for (label, weight) in [(left, left_weight), (right, right_weight)] {
-      becquerels = whole.becquerels * F64(weight) / F64(left_weight + right_weight)
+    for (label, amount) in [(left, left_amount), (right, right_amount)] {
+      becquerels = whole.becquerels * amount / (left_amount + right_amount)
       model.push(ModelSource { ..whole, id: label.name, becquerels, first_day: on })
     }
   } else {
@@ -1055,7 +1085,7 @@ test "the inventory agrees with a plain model, and no entry changes an earlier r
 // correction uses as many of its values as that kind of entry has.
 type Move =
   | enter(Step)
-  | correct(pick: u8, on: Day, reference: Day, Label, Weight, Label, Weight)
+  | correct(pick: u8, on: Day, reference: Day, Form, Label, Weight, Label, Weight)
   | void(pick: u8)
 
 type Moves = List<Move> where it.size <= 8
@@ -1063,7 +1093,7 @@ type Moves = List<Move> where it.size <= 8
 fn ModelEntry.kind(self) -> Str {
   match @details {
     :receipt(_, _) => "receipt"
-    :split(_, _, _, _) => "split"
+    :split(_, _, _, _, _) => "split"
     :disposal => "disposal"
   }
 }
@@ -1072,8 +1102,8 @@ fn ModelEntry.line(self) -> Text {
   rest = match @details {
     :receipt(kilobecquerels, reference) =>
       "received {@id}: X-1=2d,Y-1=1d@50%, {kilobecquerels}000Bq on {date(reference)}"
-    :split(left, left_weight, right, right_weight) =>
-      "split {@id}: {left.name}={left_weight} {right.name}={right_weight}"
+    :split(form, left, left_weight, right, right_weight) =>
+      "split {@id}: {parts_text(form, left, left_weight, right, right_weight)}"
     :disposal => "disposed of {@id}"
   }
 
@@ -1113,11 +1143,11 @@ fn Book.attempt(edit self, move: Move) -> (Text, Int?) {
       @lines.push(entry.line())
       (entry.command(), entry.on)
     }
-    :correct(pick, on, reference, left, left_weight, right, right_weight) => {
+    :correct(pick, on, reference, form, left, left_weight, right, right_weight) => {
       picked = @entered[Int(pick) % @entered.size]
       details: Details = match picked.details {
         :receipt(_, _) => :receipt(left_weight, reference)
-        :split(_, _, _, _) => :split(left, left_weight, right, right_weight)
+        :split(_, _, _, _, _) => :split(form, left, left_weight, right, right_weight)
         :disposal => :disposal
       }
 
@@ -1126,7 +1156,7 @@ fn Book.attempt(edit self, move: Move) -> (Text, Int?) {
       at = @place_of(entry) else return (command, none)
       (_, wrong) = replace(edit @in_force[at], (number, entry))
       @lines.push("corrected (slip {number}): {entry.line()}")
-      (command, if wrong == entry { none } else { min(on, wrong.on) })
+      (command, if wrong.line() == entry.line() { none } else { min(on, wrong.on) })
     }
     :void(pick) => {
       picked = @entered[Int(pick) % @entered.size]
@@ -1161,20 +1191,22 @@ fn make_move(edit book: Book, move: Move) -> Int? {
 }
 
 // The source a is split into b and c, and c is disposed of.
-fn begin_book() -> Book {
+fn begin_book(form: Form) -> Book {
   var book = Book {}
-  for step in [Step.receive(:a, 2, 1), :split(0, 3, :b, 1, :c, 3), :dispose(2, 5)] {
+  for step in [Step.receive(:a, 2, 1), :split(0, 3, form, :b, 1, :c, 3), :dispose(2, 5)] {
     expect make_move(edit book, :enter(step)) is not none
   }
 
   book
 }
 
-test "corrections and voids agree with the plain model, and change no earlier report" (moves: Moves)
-    with scenarios {
+test "corrections and voids agree with the plain model, and change no earlier report" (
+  form: Form,
+  moves: Moves,
+) with scenarios {
   set_time_limit(120s)
   scenarios.run(main, autostart: false, () => {
-    var book = begin_book(), before = daily_reports()
+    var book = begin_book(form), before = daily_reports()
     for move in moves {
       first_day = make_move(edit book, move)
       expect output_of("history") == book.lines.join("")
@@ -1199,6 +1231,7 @@ fn answers(queries: [Text], options: Str) -> List<CommandResult> {
 }
 
 test "reports are a new ledger's, and --as-of gives every earlier answer again" (
+  form: Form,
   moves: Moves,
   day: Day,
   label: Label,
@@ -1212,7 +1245,7 @@ test "reports are a new ledger's, and --as-of gives every earlier answer again" 
   ]
   queries = reports + ["history", "history --current --numbered"]
   scenarios.run(main, autostart: false, () => {
-    var book = begin_book(), earlier = Map<Int, List<CommandResult>>()
+    var book = begin_book(form), earlier = Map<Int, List<CommandResult>>()
     earlier[book.lines.size] = answers(queries, "")
     for move in moves {
       if make_move(edit book, move) is not none { earlier[book.lines.size] = answers(queries, "") }
