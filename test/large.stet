@@ -5,7 +5,7 @@ import exec
 import io
 import tasks
 import time { Date }
-import ledger/entries { Entry, Line, Part, Receipt, Split }
+import ledger/entries { Entry, Line, Part, Portion, Receipt, Split }
 import physics/catalog
 import physics/decay { Certificate }
 import server/wal
@@ -30,13 +30,11 @@ fn wide() -> List<Line> {
 }
 
 // One source is split again and again, and each correction of its receipt reaches every part.
-fn deep() -> List<Line> {
+fn deep(kept: Portion, taken: Portion, days_apart: Int) -> List<Line> {
   splits = List.filled_by(entry_count - 1, i => {
-    parts = [
-      Part { id: "S{i + 1}", portion: :weight(999) },
-      Part { id: "P{i}", portion: :weight(1) },
-    ]
-    Line.split(Split { id: "S{i}", date, parts })
+    parts = [Part { id: "S{i + 1}", portion: kept }, Part { id: "P{i}", portion: taken }]
+    on = date.plus_days(i * days_apart) else panic("it's before 2034")
+    Line.split(Split { id: "S{i}", date: on, parts })
   })
 
   [Line.of(receipt(0, 1000))]
@@ -73,18 +71,25 @@ fn expect_quick(command: exec.Command, expected: Str) {
 
 fn main() {
   program = Env.get("PROGRAM") else fail error.other("PROGRAM isn't set")
-  for lines in [wide(), deep()] {
+
+  // In the last, each activity is a fraction of a different day's.
+  for lines in [
+    wide(),
+    deep(:weight(999), :weight(1), days_apart: 0),
+    deep(:rest, :activity(0.0123456789012345), days_apart: 1),
+  ] {
     write_journal(lines)
     expect_quick("{program} history --numbered", "\n6000 corrected (a slip): ")
     expect_quick("{program} history --current --numbered", "6000 2020-01-01 received ")
-    expect_quick("{program} activity --on 2030-01-01", ": 5,000 sources held")
-    expect_quick("{program} sensitivity --on 2030-01-01", ": 5,000 sources held")
-    expect_quick("{program} sensitivity --on 2030-01-01 --as-of 4999", ": 4,999 sources held")
+    expect_quick("{program} activity --on 2040-01-01", ": 5,000 sources held")
+    expect_quick("{program} sensitivity --on 2040-01-01", ": 5,000 sources held")
+    expect_quick("{program} sensitivity --on 2040-01-01 --as-of 4999", ": 4,999 sources held")
     expect_quick(
       "{program} receive S0 Sr-90 1GBq --reference 2020-01-01 --on 2020-01-01 --correct x",
       "corrected (x): ",
     )
-    expect_quick("{program} split S4999 A=1 B=1 --on 2021-01-01", "split S4999")
+    expect_quick("{program} split S4999 A=1 B=1 --on 2040-01-01", "split S4999")
+    expect_quick("{program} split S4999 A=1Bq B=rest --on 2040-01-01 --correct x", "B=rest")
     expect_quick("{program} void split S4999 --reason x", "voided (x): ")
   }
 }

@@ -48,3 +48,11 @@ totals() { "$PROGRAM" "$1" --on 2030-01-01 | grep '^all sources' | tr -s ' '; }
 { totals activity; totals sensitivity; } > after
 [ -s before ]
 diff before after
+
+# Nor does one by activities, each of which its part then has.
+"$PROGRAM" split RADIUM $(seq 50000 | sed 's/.*/R&=&e-1Bq/') LEFT=rest --on 2025-01-01 \
+  --correct activities > /dev/null
+{ totals activity; totals sensitivity; } > after
+diff before after
+"$PROGRAM" activity --on 2025-01-01 > out
+[ "$(awk '$2 == "Ra-226" && $1 == "R" sprintf("%.7g", $3 * 10)' out | wc -l)" -eq 50000 ]
