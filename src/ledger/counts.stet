@@ -7,11 +7,22 @@ import printf
 // A count is of 1e-54 Bq, which is the 15th digit of the smallest activity that can be stated.
 const places = 54
 
+// The count as claims have it, which need a value for any float.
+pub spec fn value(becquerels: F64) -> Int {
+  if of_finite(becquerels) is some(count) { count.value() } else { 0 }
+}
+
+pub fn of(becquerels: F64) -> Integer {
+  claim result.value() == value(becquerels)
+
+  of_finite(becquerels) else panic("an activity is finite")
+}
+
 // This keeps the 15 digits that an entry's line shows. The rest of a float's are only the rounding
 // of its conversion, by which 4.1MBq would be less than 4100000Bq.
-pub fn of(becquerels: F64) -> Integer {
-  shown = printf.format_double(becquerels, 'g', 15).to_float() else panic("it's a number")
-  (digits, exponent) = shown.decimal_digits() else panic("an activity is finite")
+fn of_finite(becquerels: F64) -> Integer? {
+  shown = try printf.format_double(becquerels, 'g', 15).to_float()
+  (digits, exponent) = try shown.decimal_digits()
   if exponent < -places { return Integer.from_int(0) }  // It's too little to state.
   ten_to(exponent + places).mul_int(digits)
 }

@@ -90,7 +90,8 @@ spec fn begins_with(lines: [Line], start: [Line]) -> Bool {
 pub proof fn looking_back_gives_what_was(earlier: History, later: History) {
   require earlier.lines.size >= 1, begins_with(later.lines, earlier.lines)
 
-  claim identical(later.as_of(earlier.lines.size), earlier)
+  claim not (later.as_of(earlier.lines.size) fails _)
+  claim if later.as_of(earlier.lines.size) returns found { identical(found, earlier) }
 }
 
 // Before both of a correction's dates, the same sources are held as without it, and each has the

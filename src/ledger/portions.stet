@@ -7,20 +7,17 @@ pub module
 
 import big { Integer }
 import ./counts
-import ./entries { Parts, Portion }
+import ./entries { Part, Parts, Portion }
 import ./shares { Share, Weight }
+
+spec fn stated_count(part: Part) -> Int {
+  if part.portion is :activity(stated) { counts.value(stated) } else { 0 }
+}
 
 // Weights always fit. Activities have to come to less than the source has.
 pub spec fn fit(whole: Share, parent: F64, parts: Parts) -> Bool {
   entries.is_by_weight(parts)
-    or whole.exceeds(
-      counts.of(parent).value(),
-      parts.sum(part => if part.portion is :activity(stated) {
-        counts.of(stated).value()
-      } else {
-        0
-      }),
-    )
+    or whole.exceeds(counts.value(parent), parts.sum(part => stated_count(part)))
 }
 
 // The shares add up to the whole. They're in proportion to the weights, or else each part that was
@@ -35,26 +32,37 @@ pub spec fn divides(whole: Share, parent: F64, parts: Parts, part_shares: [Share
     and shares.add_up_to(whole, part_shares)
     and every i, part in parts {
       if part.portion is :activity(stated) {
-        part_shares[i].comes_to(counts.of(parent).value(), counts.of(stated).value())
+        part_shares[i].comes_to(counts.value(parent), counts.value(stated))
       }
     }
 }
 
 // Returns each part's share, or none if the activities would leave nothing for the rest.
 pub fn divide(whole: Share, parent: F64, parts: Parts) -> List<Share>? {
+  claim (result is not none) == fit(whole, parent, parts)
+  claim if result is some(part_shares) { divides(whole, parent, parts, part_shares) }
+
   if entries.is_by_weight(parts) {
     return whole.divide(parts.map(part => weight_of(part.portion)))
   }
 
-  whole.carve(counts.of(parent), parts.map(part => count_of(part.portion)))
+  var amounts = List<Integer?>()
+  for i, part in parts {
+    invariant amounts.size == i
+    invariant shares.sum_of(amounts) == parts[..i].sum(earlier => stated_count(earlier))
+    invariant every j in 0..i {
+      if parts[j].portion is :activity(stated) {
+        amounts[j] is some(amount) and amount.value() == counts.value(stated)
+      }
+    }
+
+    amounts.push(if part.portion is :activity(stated) { counts.of(stated) } else { none })
+  }
+
+  whole.carve(counts.of(parent), amounts)
 }
 
 fn weight_of(portion: Portion) -> Weight {
   :weight(weight) = portion else panic("a split has weights alone, or none")
   weight
-}
-
-fn count_of(portion: Portion) -> Integer? {
-  :activity(becquerels) = portion else return none
-  counts.of(becquerels)
 }

@@ -4,6 +4,8 @@
 // fraction, so that no number of splits can round anything away.
 pub module
 
+part proofs/carving
+
 import big { Integer }
 
 pub type Weight = Int where it > 0
@@ -74,37 +76,88 @@ pub spec fn Share.exceeds(self, total: Int, amount: Int) -> Bool {
   2 * total * @numerator.value() >= (2 * amount + 1) * @denominator.value()
 }
 
+pub spec fn sum_of(amounts: [Integer?]) -> Int {
+  amounts.sum(amount => if amount is some(stated) { stated.value() } else { 0 })
+}
+
 // How much of `total` this share is, to the nearest whole number.
 pub fn Share.of(self, total: Integer) -> Integer {
+  require total.sign() >= 0
+
+  claim @comes_to(total.value(), result.value())
+
   @numerator.mul(total).div_rounded(@denominator, :half_up) else panic("no denominator is 0")
 }
 
 // Returns a share for each amount, which is that much of `total`. The one that's none gets the rest
 // of this share. Returns none if the amounts would leave it nothing.
 pub fn Share.carve(self, total: Integer, amounts: [Integer?]) -> List<Share>? {
+  require total.sign() >= 0
   require amounts.count(amount => amount is none) == 1
   require amounts.all(amount => amount is not some(stated) or stated.sign() > 0)
 
+  claim (result is not none) == @exceeds(total.value(), sum_of(amounts))
+  claim if result is some(parts) { parts.size == amounts.size and add_up_to(self, parts) }
+  claim if result is some(parts) {
+    every i, amount in amounts {
+      if amount is some(stated) { parts[i].comes_to(total.value(), stated.value()) }
+    }
+  }
+
   var taken = Integer.from_int(0)
-  for amount in amounts {
+  for i, amount in amounts {
+    invariant taken.value() == sum_of(amounts[..i]) and taken.value() >= 0
+    invariant every j in 0..i {
+      if amounts[j] is some(stated) { stated.value() <= taken.value() }
+    }
+
     if amount is some(stated) { taken = taken.add(stated) }
   }
 
-  if taken.compare(@of(total)) >= 0 { return none }
+  has = @of(total)
+  proof rounding_decides(self, total.value(), has.value(), taken.value())
+  if taken.compare(has) >= 0 { return none }
 
   // Exact quotients would lengthen the fractions at every split, and a stock source may have
   // thousands. So the amounts' shares are rounded down, too finely to show, and the rest has that.
   fine = @with_denominator_from(total.mul(total).shl(64))
   one = (fine.denominator.div_rem_floor(total) else panic("something was taken from it")).quotient
   rest = fine.numerator.sub(one.mul(taken))
-  amounts.map(amount => Share {
-    numerator: if amount is some(stated) { one.mul(stated) } else { rest },
-    denominator: fine.denominator,
-  })
+  proof same_fraction_exceeds(self, fine, total.value(), taken.value())
+  proof something_is_left(fine, total.value(), one.value(), taken.value())
+  var parts = List<Share>()
+  for i, amount in amounts {
+    invariant parts.size == i
+    invariant every part in parts { part.denominator.value() == fine.denominator.value() }
+    invariant parts.sum(part => part.numerator.value())
+      == one.value() * sum_of(amounts[..i])
+        + rest.value() * amounts[..i].count(each => each is none)
+    invariant every j in 0..i {
+      if amounts[j] is some(stated) { parts[j].comes_to(total.value(), stated.value()) }
+    }
+
+    numerator = if amount is some(stated) { one.mul(stated) } else { copy rest }
+    if amount is some(stated) {
+      proof rounding_is_too_fine_to_show(
+        fine.denominator.value(),
+        total.value(),
+        one.value(),
+        stated.value(),
+      )
+    }
+
+    parts.push(Share { numerator, denominator: fine.denominator })
+  }
+
+  parts
 }
 
 // The same fraction, with a denominator of at least `least`.
 fn Share.with_denominator_from(self, least: Integer) -> Share {
+  claim result.denominator.value() >= least.value()
+  claim result.numerator.value() * @denominator.value()
+    == @numerator.value() * result.denominator.value()
+
   if @denominator.compare(least) >= 0 { return self }
   Share { numerator: @numerator.mul(least), denominator: @denominator.mul(least) }
 }

@@ -116,14 +116,13 @@ spec fn was_split(before: Ledger, after: Ledger, split: Split) -> Bool {
     and identical(rest, Source { ..whole, fate: :split(split.date) })
     and after.sources.size == before.sources.size + split.parts.size
     and leaves_others_alone(before, after, split.id)
-    and any part_shares: List<Share> {
-      portions.divides(whole.share, parent, split.parts, part_shares)
-        and every i, part in split.parts {
-          identical(
-            after.sources.get(part.id),
-            some(Source { receipt: whole.receipt, share: part_shares[i], since: split.date }),
-          )
-        }
+    and portions.divide(whole.share, parent, split.parts) is some(part_shares)
+    and portions.divides(whole.share, parent, split.parts, part_shares)
+    and every i, part in split.parts {
+      identical(
+        after.sources.get(part.id),
+        some(Source { receipt: whole.receipt, share: part_shares[i], since: split.date }),
+      )
     }
 }
 
