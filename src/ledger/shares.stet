@@ -114,9 +114,7 @@ pub fn Share.carve(self, total: Integer, amounts: [Integer?]) -> List<Share>? {
     if amount is some(stated) { taken = taken.add(stated) }
   }
 
-  has = @of(total)
-  proof rounding_decides(self, total.value(), has.value(), taken.value())
-  if taken.compare(has) >= 0 { return none }
+  if taken.compare(@of(total)) >= 0 { return none }
 
   // Exact quotients would lengthen the fractions at every split, and a stock source may have
   // thousands. So the amounts' shares are rounded down, too finely to show, and the rest has that.

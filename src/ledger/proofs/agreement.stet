@@ -79,8 +79,4 @@ proof fn split_keeps_match(
     adds_only_parts(first, one, split)
 
   claim is_matched(one, other, id, date)
-
-  if first.sources.has(id) or not one.sources.has(id) or date < split.date { return }
-  one.sources[id].share.numerator.equals_by_value(other.sources[id].share.numerator)
-  one.sources[id].share.denominator.equals_by_value(other.sources[id].share.denominator)
 }
