@@ -22,7 +22,11 @@ The last prints this. A sensitivity is the percentage by which the activity chan
     S1b     total    46.87883        Sr-90=28.79y  +0.168817
     S1b     total    46.87883        Y-90=64.05h   +0.000127
 
-- **Splits** go by whole-number weights, so S1a above gets a quarter.
+- **Splits** go by whole-number weights, so S1a above gets a quarter. Or give the activities themselves, written as on a receipt, with exactly one part as the `rest`, which takes what the others leave:
+
+      sources split S1 S1a=10MBq S1b=rest S1c=100uCi --on 2024-05-01
+
+  Each is the activity of the chain's parent on the day of the split, and the daughters go with it, in the proportions that they have in the source. The split is refused unless they come to less than the source has. If you correct an earlier entry, these parts keep their activities, and the `rest` changes. In either form, `sensitivity` gives a part the percentages that its source would have had. It doesn't allow for a half-life's effect on the split itself, that is, on how much of the source a stated activity takes.
 - **Chains.** `sources chains` lists the built-in ones. Their figures haven't been checked against a nuclear data table, so compare them with yours before you rely on them. To use other figures or nuclides, write the chain out. Half-lives are in us, ms, s, min, h, d or y, and `@` gives the share of the previous member's decays that lead to a daughter:
 
       sources receive G1 Mo-99=65.94h,Tc-99m=6.007h@87.6% 2Ci --reference 2027-01-08 --on 2027-01-05
@@ -37,16 +41,16 @@ The last prints this. A sensitivity is the percentage by which the activity chan
 
 - **The record.** `history` lists every line that was confirmed, wrong ones included. `--current` lists only the entries in force. `--numbered` gives each line's number in the full history, which for an entry in force is that of the line that last set it.
 - **Looking back.** With `--as-of N`, `activity`, `sensitivity` and `history` answer as they did when the history had N lines.
-- **The ledger** is the folder ./ledger, or the one that `--ledger FOLDER` names. The first receipt creates it. To back it up, copy the whole folder while no command is running. Once it has a correction or a void, a version from before those commands refuses it.
+- **The ledger** is the folder ./ledger, or the one that `--ledger FOLDER` names. The first receipt creates it. To back it up, copy the whole folder while no command is running. Once this version has recorded, corrected or voided a split of either form, earlier versions refuse the ledger. So does one from before corrections and voids, once it has any of those.
 - **Exit codes** are 1 if the ledger refuses the command, 2 for a mistake in the command line, 3 if the ledger is missing or damaged or the disk fails, and 4 if the command was carried out but its output was lost. After a crash or a 3, repeat the command, which is refused if the entry, correction or void was kept. `history` shows that too, but a disk that has failed a write can show an entry and still lose it.
 
 The code has three layers: src/physics, src/ledger and src/command.
 
 ## What's proved
 The first six are about a ledger of entries in force.
-- **Entries.** An entry is accepted exactly when its new ids are unused, its source is there to split or dispose of, and a receipt's parent comes to at most 1e40 Bq on arrival. A refused entry changes no source.
+- **Entries.** An entry is accepted exactly when its new ids are unused, its source is there to split or dispose of, a split's stated activities come to less than its source has, and a receipt's parent comes to at most 1e40 Bq on arrival. A refused entry changes no source.
 - **Receipts and disposals.** A receipt adds one source, which holds all of its material from its date. A disposal marks one source as disposed of on its date. Neither changes any other source.
-- **Splits.** The parts get exact fractions of the same material, in proportion to their weights, which add up to the source's. They take its place on the split's date, with no gap or overlap, and no other source changes.
+- **Splits.** The parts get exact fractions of the same material, which add up to the source's. With weights, the fractions are in proportion to them. A part with a stated activity gets the fraction that has that activity of the parent on the split's date, to the nearest 1e-54 Bq, once that figure and the material's activity are taken to 15 digits. Taking them to 15 digits, here and for the rule above, is only tested. The parts take its place on the split's date, with no gap or overlap, and no other source changes.
 - **Zeros.** Once a source is disposed of, no later entry undoes that (only a void does), and every split of it is refused. Each of a source's nuclides measures zero after its disposal, from its split on, and before it was held.
 - **The past.** An entry changes no source's activities or sensitivities on any date before its own, and the sources that it adds measure zero then.
 - **Activities.** A chain's parent, and so a one-member chain, is computed as exactly A₀ × exp(−ln 2 × t / T), in floating point. A held source's total is the sum of its fraction of each member's activity, with daughters from the reference date or the arrival, whichever is earlier. If its chain names no nuclide twice, it has that fraction under each one's name.
@@ -61,12 +65,13 @@ The proofs say nothing of a run that panics, and they rely on Stet's libraries. 
 
 ## What's only tested
 - The daughters' activities and the sensitivities. For chains of up to 20 members, with equal, close and distant half-lives, the printed digits are compared with 400-digit arithmetic. So are those of sources that arrived before or after their reference date.
+- That a report shows a part's stated activity, and its source's sensitivities. On generated splits, the activity is right to two parts in 10¹⁴. That rounding neither leaves a `rest` nor takes one away, on a reference date or on the day that the source was given its activity. On other days, a source's activity is only good to about 15 digits, so rounding decides a closer call than that.
 - Turning a part's exact fraction into a float, and adding up the inventory, which round. In the tests, splits change totals by less than one part in 10¹². The whole program's activity reports and history are compared with a plain model's, on generated entries, corrections and voids.
 - That the printed reports are a new ledger's, that `--as-of` prints every earlier answer again, and that a refusal gives the right entry's line. These use generated commands too.
 - That each command takes under a second with 5,000 entries and 1,000 corrections, on the built-in chains. A report's time grows with its rows: the whole inventory's `sensitivity` took half a second for 5,000 radium sources, so more parts or longer chains can take it over a second.
-- That each run is given all of the log's records, in order, and that confirmed entries, corrections and voids survive kills, power cuts, disk faults and simultaneous commands. So does what a report has shown, unless the disk had failed a write. That the checks below notice damage and partial restores. A ledger that the first version wrote still gives the same reports, and can be corrected.
+- That each run is given all of the log's records, in order, and that confirmed entries, corrections and voids survive kills, power cuts, disk faults and simultaneous commands. So does what a report has shown, unless the disk had failed a write. That the checks below notice damage and partial restores. A ledger that the first version wrote still gives the same reports, and can be corrected. One with an earlier version's corrections and voids reads as it did.
 - Every unit of activity and of time, against its definition. That includes turning a half-life into the days of T above.
-- Reading the command line, which refuses a chain that names a nuclide twice, and wording the lines and the reports.
+- Reading the command line, which refuses a chain that names a nuclide twice and a split that mixes its two forms, and wording the lines and the reports.
 - The built-in chains, though not against a data table. A test fails if any figure changes, and each parent's half-life agrees within 5% with its specific activity, which is also from memory.
 
 ## What's checked on each run
