@@ -47,21 +47,25 @@ The last prints this. A sensitivity is the percentage by which the activity chan
 The code has three layers: src/physics, src/ledger and src/command.
 
 ## What's proved
-The first six are about a ledger of entries in force.
+The first six rules count only the entries in force. What the proofs leave out comes after the list.
 - **Entries.** An entry is accepted exactly when its new ids are unused, its source is there to split or dispose of, a split's stated activities come to less than its source has, and a receipt's parent comes to at most 1e40 Bq on arrival. A refused entry changes no source.
 - **Receipts and disposals.** A receipt adds one source, which holds all of its material from its date. A disposal marks one source as disposed of on its date. Neither changes any other source.
-- **Splits.** The parts get exact fractions of the same material, which add up to the source's. With weights, the fractions are in proportion to them. A part with a stated activity gets the fraction that has that activity of the parent on the split's date, to the nearest 1e-54 Bq, once that figure and the material's activity are taken to 15 digits. Taking them to 15 digits, here and for the rule above, is only tested. The parts take its place on the split's date, with no gap or overlap, and no other source changes.
+- **Splits.** The parts get exact fractions of the same material, which add up to the source's. With weights, the fractions are in proportion to them. A part with a stated activity gets the fraction that has that much of the parent on the split's date. The parts take the source's place on the split's date, with no gap or overlap, and no other source changes.
 - **Zeros.** Once a source is disposed of, no later entry undoes that (only a void does), and every split of it is refused. Each of a source's nuclides measures zero after its disposal, from its split on, and before it was held.
 - **The past.** An entry changes no source's activities or sensitivities on any date before its own, and the sources that it adds measure zero then.
-- **Activities.** A chain's parent, and so a one-member chain, is computed as exactly A₀ × exp(−ln 2 × t / T), in floating point. A held source's total is the sum of its fraction of each member's activity, with daughters from the reference date or the arrival, whichever is earlier. If its chain names no nuclide twice, it has that fraction under each one's name.
+- **Activities.** A chain's parent, and so a one-member chain, is computed as exactly A₀ × exp(−ln 2 × t / T), in floating point. A held source's total is the sum of its fraction of each member's activity. If its chain names no nuclide twice, it has that fraction under each one's name. The daughters' activities are only tested, including the date from which they grow in.
 - **The entries in force.** The ledger is exactly what a new one would be, given only the entries in force.
 - **Corrections and voids.** One is accepted exactly when its source has such an entry in force, every entry in force is then still accepted, and a correction changes the entry's line. A correction takes that entry's place, a void removes it and leaves the source none of that kind, and no other entry changes. A refused one changes nothing in the history.
 - **A correction and the past.** Before both its old and its new date, the same sources are held as without it, with the same activities and sensitivities.
 - **Nothing is erased.** An accepted command adds one line to the end of the history, and changes no other. Looking back to line N gives exactly the lines, the entries in force and the ledger that there were then.
 - **Recording.** An entry, a correction or a void is written only if it was accepted, and confirmed only after the log has reported it synced. A command writes at most one record, and a report writes none. The program's own code never removes or replaces a file.
-- **Replay.** A line's bytes decode to the same line. A run's lines are what its records give, a session's records give exactly that session's lines, and the lines alone decide the ledger.
+- **Replay.** A line that this version saves reads back as the same line. So a session's records, read in order, give exactly that session's history, and the history alone decides the ledger.
 
-The proofs say nothing of a run that panics, and they rely on Stet's libraries. They begin at a command that has been parsed, and end at the history and at one source's activities in becquerels, before those are added up or printed.
+The proofs rely on Stet's libraries, and say nothing of a run that stops on an internal error (a panic). These steps around the proved rules are only tested:
+- Turning what you typed into the right entry, or into a report on the right source, date and `--as-of` line.
+- Giving each command the whole of the journal's history, to report on or to check a new entry against.
+- Rounding activities to 15 digits, which a split by activity does before it compares and divides them.
+- Adding up the inventory, and printing the answers.
 
 ## What's only tested
 - The daughters' activities and the sensitivities. For chains of up to 20 members, with equal, close and distant half-lives, the printed digits are compared with 400-digit arithmetic. So are those of sources that arrived before or after their reference date.
@@ -77,5 +81,5 @@ The proofs say nothing of a run that panics, and they rely on Stet's libraries. 
 ## What's checked on each run
 Each run checks the journal's checksums, that each correction or void had an entry to act on, and that the entries now in force keep the ledger's rules, and refuses a damaged journal. It also refuses a journal that was emptied, or has lost entries from its end, but only as far as the file journal.end can show that, which notes the length after each write:
 - If journal.end is missing or damaged, the command warns on standard error, and goes on with the entries before any cut or damage at the journal's end. Compare `history` with your records before you try to record anything, since that ends the warnings by writing a new note. Even an entry that's refused can do so.
-- An entry is noted before it's confirmed, and the command warns if the disk fails to save the note. The loss of an entry that was never noted isn't noticed. Nor is any loss if journal.end was replaced by an older copy too, as when the whole folder is.
+- An entry is noted before it's confirmed, and the command warns if the disk fails to save the note. The loss of an entry that was never noted isn't noticed. Nor is any loss if journal.end was replaced by an older copy too, as when the whole folder is, or if the journal was replaced by another ledger's that has at least as many entries.
 - If there's no backup of a journal that was cut short, remove journal.end to go on with the entries that are left.
