@@ -26,3 +26,38 @@ Each of these follows from TICKET.md, README.md or NOTES.md, but could hurt a us
 
 ### What's called proved
 In a scratch copy, all the claims were still proved after these slips: using only the journal's first line for reports and for checking new entries, taking a receipt's reference date as its arrival, looking back to the wrong line, growing daughters from the wrong date, and counting stated activities to two digits. README.md already called the last one only tested, and now says so of the others.
+
+## 2027-01-07, a second look at the same code (a1a572f)
+**One bug found.** It needs an interrupted command and, later, a journal that's cut short with no backup. I found no wrong activity, and no confirmed entry that was lost without a warning.
+
+### The bug: after any crash, a journal that's cut short may have no way back
+README.md says: "If there's no backup of a journal that was cut short, remove journal.end to go on with the entries that are left." That fails if a command was ever interrupted as it wrote, and the cut reaches the entries from before that.
+
+**Input.** `strace` only times the Ctrl-C. Without it, 25 of 200 interrupts sent in a `dispose`'s first 6 ms left the entries in journal.1, as this one does.
+
+    for i in $(seq 100); do sources receive S$i Co-60 1GBq --reference 2020-01-01 --on 2020-01-01; done
+    strace -f -o /dev/null -e inject=fdatasync:signal=INT:when=1 sources dispose S1 --on 2021-01-01
+    sources dispose S1 --on 2021-01-01   # repeated, as README.md says; history then has all 101 lines
+    truncate -s 8192 ledger/journal.1    # the entries are now in this file, of 8,579 bytes
+    rm ledger/journal.end
+    sources history
+    sources dispose S2 --on 2021-01-01
+
+**The right answer.** A warning, the 90-odd receipts that are still whole, and then the disposal. That's what README.md promises, here and where it says that without journal.end a command "goes on with the entries before any cut". Without the second and third lines, the same cut to journal.0 does give 93 receipts and the disposal.
+
+**What it did.** Both commands said "the journal is damaged" and exited with 3, so a cut of 387 bytes put all 101 entries out of reach. On a smaller ledger with six entries from before the interruption, every cut that reached one of them did the same, and every later cut could be got past.
+
+### What was tried
+- **Real disk faults.** 6,525 runs of `receive` and `history`, with an error or a signal at each file call in turn: I/O errors, a full disk, no access, Ctrl-C and kills. They began from no ledger, a sound one, and three that had crashed before. Each entry was whole or absent, was kept if confirmed, and was safe to repeat.
+- **Ledgers that had crashed.** Cut or changed at every byte, with and without journal.end, and with a file missing.
+- **A slow or odd system.** A sync that took 40 s while a writer and a reader waited, a read-only disk, no locks, a limit on file size, and all three standard streams closed.
+- **Chains that are written out.** 1,500 random inventories, with up to 20 members, branching, equal, close and extreme half-lives, nuclides shared between chains, and every unit. All 167,430 rows of `sensitivity` agreed with a separate model in 1,500-digit arithmetic.
+- **The command line.** Reasons and ids that look like options or are in other scripts, odd numbers and dates, repeated options, and odd folder names.
+
+### For the owner to decide
+These are in addition to the seven above.
+
+1. **Old material is reported too low if its certificate is recent.** Daughters start at zero on the reference date, as NOTES.md says, and a receipt can't say that they've already grown in. 37MBq of Sr-90 totals 37 MBq on that date, where a sealed source has about 74. 37MBq of Ra-226 that was certified a year ago shows 1.1 MBq of Pb-210, where a 70-year-old source has about 33. Neither the reports nor README.md mention it.
+2. **Long chains make `sensitivity` slow.** NOTES.md promises under a second for 5,000 entries, and only README.md limits that to the built-in chains. For an inventory of one source in 5,000 parts, it took up to 2.6 s with the Th-232 series, and 6 s with the U-238 series. With 20 members whose half-lives run from 10 to 11.9 days, it took 197 s. I don't count that as a bug, since no real chain is like it.
+3. **A copy that has only journal.0 can be written to, but not read.** An interrupted `cp` can leave one. `history` exits with 3, so it can't be compared with your records first, as README.md advises. `dispose` warns and goes ahead, even if the journal is cut short too, and that ends the warnings.
+4. **An option that's given twice takes its last value, with no warning.** `receive B Co-60 1GBq --reference 2020-01-01 --on 2020-01-01 --on 2021-01-01` records 2021. With two `--ledger`s, the entry goes into the second, and the confirmation doesn't name it.
