@@ -749,6 +749,16 @@ test "every command warns if the journal's note is missing" with scenarios {
   })
 }
 
+test "a refused entry doesn't end the warning" with scenarios {
+  with_ledger(() => {
+    if each(true, false) { remove_file(note_path) } else { write_file(note_path, "damaged\n") }
+    expect run_command("dispose S5 --on 2021-01-01")
+      == CommandResult { exit_code: 1, stderr: no_note_warning + "sources: there's no source S5\n" }
+
+    expect run_command("history") == CommandResult { stdout: a_line, stderr: no_note_warning }
+  })
+}
+
 test "a note that was cut off or zeroed gets the same warning" with scenarios {
   with_cut_journal(() => {
     note = bytes_of(note_path)
