@@ -759,6 +759,43 @@ test "a refused entry doesn't end the warning" with scenarios {
   })
 }
 
+// The last three are refused.
+const attempts: List<Text> = [
+  Action.dispose.arguments,
+  Amendment.correct.arguments,
+  Amendment.void.arguments,
+  receive_a,
+  "{receive_a} --correct unchanged",
+  "void split A --reason x",
+]
+
+test "whatever is refused or fails, the warning lasts until the history has a new line"
+    with scenarios {
+  set_time_limit(120s)
+  command = attempts[each(0..attempts.size)]
+  with_ledger(() => {
+    remove_file(note_path)
+    result = simulate(() => run_command(command))
+    history = run_command("history")
+    if history.stdout == a_line { expect history.stderr == no_note_warning }
+    if result.exit_code == 0 and not result.stderr.contains("wasn't saved") {
+      expect history == CommandResult { stdout: a_line + result.stdout }
+    }
+  })
+}
+
+// It may be behind after a power cut, and README.md has the officer repeat the command.
+test "a refused entry still brings a whole note up to date" with scenarios {
+  with_ledger(() => {
+    behind = bytes_of(note_path)
+    _ = output_of(Action.dispose.arguments)
+    latest = bytes_of(note_path)
+    write_file(note_path, behind)
+    expect run_command(Action.dispose.arguments).exit_code == 1
+    expect bytes_of(note_path).starts_with(latest.trim_end())
+  })
+}
+
 test "a note that was cut off or zeroed gets the same warning" with scenarios {
   with_cut_journal(() => {
     note = bytes_of(note_path)

@@ -85,6 +85,9 @@ pub fn record(folder: Path, change: Change) -> Line {
   claim before wal.open_existing(_, _, _) { io.lock returned _ }
   claim before wal.run_writer(_, _) { wal.Writer.disable_checkpoints called }
 
+  // The writer saves a note as it ends. Where there was none, only a new line may end the warning.
+  claim before wal.run_writer(_, _) { noted_entries returned some(_) or wal.write returned _ }
+
   if not exists(folder) {
     // A refused entry mustn't leave an empty ledger behind, to be mistaken for the real one.
     :enter(:receipt(receipt)) = change else fail Problem.no_ledger
