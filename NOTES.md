@@ -11,7 +11,7 @@ The *entries in force* are those that weren't voided, as last corrected, in thei
 3. A split divides every nuclide among the parts, with nothing gained or lost on any date.
 4. A disposed source reports zero on every date after its disposal, and can't be split.
 5. A chain with one member follows plain exponential decay, and a longer one follows the Bateman equations, even if its half-lives are equal or far apart.
-6. A refused entry, correction or void changes nothing. An accepted entry changes no activity before its own date, and a correction none before the earlier of its old and new dates.
+6. A refused entry, correction or void changes nothing, and ends no warning. An accepted entry changes no activity before its own date, and a correction none before the earlier of its old and new dates.
 7. Every activity and sensitivity report is exactly what a new ledger would give that had only the entries in force.
 8. Nothing is erased: the history only grows, and nothing that's recorded later changes an answer `--as-of N`.
 9. A part that was given an activity has that activity of the parent on the day of its split, to the digits that a report shows.

@@ -80,6 +80,6 @@ The proofs rely on Stet's libraries, and say nothing of a run that stops on an i
 
 ## What's checked on each run
 Each run checks the journal's checksums, that each correction or void had an entry to act on, and that the entries now in force keep the ledger's rules, and refuses a damaged journal. It also refuses a journal that was emptied, or has lost entries from its end, but only as far as the file journal.end can show that, which notes the length after each write:
-- If journal.end is missing or damaged, the command warns on standard error, and goes on with the entries before any cut or damage at the journal's end. Compare `history` with your records before you try to record anything, since that ends the warnings by writing a new note. Even an entry that's refused can do so.
+- If journal.end is missing or damaged, the command warns on standard error, and goes on with the entries before any cut or damage at the journal's end. Compare `history` with your records before you record anything, since the first entry, correction or void that's accepted ends the warnings by writing a new note. A refused one doesn't.
 - An entry is noted before it's confirmed, and the command warns if the disk fails to save the note. The loss of an entry that was never noted isn't noticed. Nor is any loss if journal.end was replaced by an older copy too, as when the whole folder is, or if the journal was replaced by another ledger's that has at least as many entries.
 - If there's no backup of a journal that was cut short, remove journal.end to go on with the entries that are left.

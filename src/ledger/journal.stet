@@ -25,7 +25,6 @@ claim never uses files except [
   io.lock,
   io.sync,
   wal.open_existing,
-  wal.run_writer,
   append,
 ]
 
@@ -67,7 +66,7 @@ pub fn read(folder: Path) -> History {
   if not exists(folder) { fail Problem.no_ledger }
 
   _lock = io.lock("{folder}/", shared: true)
-  check_note(folder)
+  _ = check_note(folder)
   sync_log(folder)
   var run = Run {}
   wal.read(folder, log_name, saved => run.replay(saved))
@@ -78,7 +77,7 @@ pub fn read(folder: Path) -> History {
 // creates the ledger.
 pub fn record(folder: Path, change: Change) -> Line {
   claim if succeeds {
-    any append(_, given) returned line { identical(given, change) and identical(result, line) }
+    any append(_, given, _) returned line { identical(given, change) and identical(result, line) }
   }
 
   claim append.calls.size <= 1
@@ -98,20 +97,13 @@ pub fn record(folder: Path, change: Change) -> Line {
 
   // The log has a lock of its own, but that turns a second run away, and this makes it wait.
   _lock = io.lock("{folder}/")
-  if exists(folder) { check_note(folder) }
+  has_note = exists(folder) and check_note(folder)
   var run = Run {}
   var log = wal.open_existing(folder, log_name, saved => run.replay(saved))
   log.disable_checkpoints()
   var history = History.of(run.lines)
 
-  // A BlockingLog would be simpler, but only this writer notes the log's length as it closes, which
-  // is how a copy that was cut short gets noticed.
-  line = with wal.Wal = edit log {
-    tasks.cancel_when(
-      () => append(edit history, change),
-      () => wal.run_writer(_ => false, _ => false),
-    )
-  }
+  line = with wal.Wal = edit log { append(edit history, change, has_note) }
 
   // The line is safe by now, so this can't be an error.
   is_noted = sync_note(folder, history.lines.size) catch _ { false }
@@ -124,7 +116,7 @@ pub fn record(folder: Path, change: Change) -> Line {
   line
 }
 
-fn append(edit history: History, change: Change) -> Line {
+fn append(edit history: History, change: Change, has_note: Bool) -> Line {
   claim before History.apply(_, _) {
     any wal.last_seq() returned latest { wal.wait_synced(latest) returned true }
   }
@@ -137,7 +129,7 @@ fn append(edit history: History, change: Change) -> Line {
     }
   }
 
-  claim never uses files except [wal.write, wal.wait_synced, wal.last_seq]
+  claim never uses files except [wal.write, wal.wait_synced, wal.last_seq, close]
 
   // That's the only record, so the next run's replay will give this run's history.
   claim wal.write.calls.size <= 1
@@ -147,10 +139,25 @@ fn append(edit history: History, change: Change) -> Line {
   // that isn't synced.
   if not wal.wait_synced(wal.last_seq()) { fail Problem.unconfirmed }
 
-  line = history.apply(change)
-  number = wal.write(bytes.encode(line))
-  if not wal.wait_synced(number) { fail Problem.unconfirmed }
+  (line, number) = {
+    accepted = history.apply(change)
+    (accepted, wal.write(bytes.encode(accepted)))
+  } catch e {
+    // A whole note may be behind the log, after a power cut.
+    if has_note { _ = close(wal.last_seq()) }
+    fail e
+  }
+
+  if not close(number) { fail Problem.unconfirmed }
   line
+}
+
+// Syncs the log as far as this record, and closes it. A BlockingLog would be simpler, but only this
+// writer notes the log's length as it closes, which is how a copy that was cut short gets noticed.
+fn close(number: Int) -> Bool {
+  claim never uses files except [wal.wait_synced, wal.run_writer]
+
+  tasks.cancel_when(() => wal.wait_synced(number), () => wal.run_writer(_ => false, _ => false))
 }
 
 // Returns false for a record that can't be read, and the log then reports damage.
@@ -185,15 +192,15 @@ fn exists(folder: Path) -> Bool {
 // Fails if the log has fewer entries than its note counts, before opening it can repair anything.
 // The log has such a check too, but skips it for a note that's damaged, or that was written after a
 // crash when the log's files weren't. Call this under the lock, or it may see the first receipt
-// before its note.
-fn check_note(folder: Path) {
+// before its note. Returns false, with a warning, if there's no whole note.
+fn check_note(folder: Path) -> Bool {
   // This can't be an error. A crash can leave a sound journal with no note, and removing it is how
   // the officer accepts one that was cut short.
   noted = noted_entries(folder) else {
     Log.line(
       "warning: {note_path(folder)} is missing or damaged, so the latest entries may have been lost"
     )
-    return
+    return false
   }
 
   // The log would take such files for a creation that didn't finish, and start again. But the note
@@ -208,6 +215,7 @@ fn check_note(folder: Path) {
   })
 
   if found < noted { fail Problem.cut_short }
+  true
 }
 
 // The log doesn't sync its note, or say if it failed to write it. Returns whether the note on disk
