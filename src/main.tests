@@ -844,6 +844,27 @@ test "a journal that's cut short after a power cut is refused" with scenarios {
   })
 }
 
+test "a journal that's cut short after an interrupted command can be used again" with scenarios {
+  scenarios.run(main, autostart: false, () => {
+    lines = List.filled_by(
+      100,
+      i => output_of("receive S{i + 1} Co-60 1GBq --reference 2020-01-01 --on 2020-01-01"),
+    )
+    _ = simulate(replay: kill_before_sync, () => run_command("dispose S1 --on 2021-01-01"))
+    expect run_command("dispose S1 --on 2021-01-01").exit_code == 1
+
+    journal = bytes_of(log_paths[1])
+    write_file(log_paths[1], journal[..journal.size - 387])
+    remove_file(note_path)
+
+    whole = lines[..95].join("")
+    expect run_command("history") == CommandResult { stdout: whole, stderr: no_note_warning }
+    disposal = run_command("dispose S2 --on 2021-01-01")
+    expect disposal.exit_code == 0 and disposal.stderr.starts_with(no_note_warning)
+    expect run_command("history") == CommandResult { stdout: whole + "2021-01-01 disposed of S2\n" }
+  })
+}
+
 test "whatever fails, an entry that's confirmed with no warning can't be lost unnoticed"
     with scenarios {
   set_time_limit(120s)
