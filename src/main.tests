@@ -953,6 +953,95 @@ test "splits that an earlier version corrected or voided read as they did" with 
   })
 }
 
+// Likewise, the last version that couldn't recover such a ledger wrote this one. Its last command
+// was interrupted and repeated, so all of its lines are in a copy, in journal.1.
+const interrupted_ledger = embed "golden_interrupted/"
+
+// Each has the place in journal.1 at which it ends.
+const interrupted_lines: List<(Text, Int)> = [
+  ("2020-02-01 received S: Sr-90=28.79y,Y-90=64.05h, 37000000Bq on 2020-01-01\n", 188),
+  ("2021-01-01 split S: A=10000000Bq B=rest\n", 247),
+  ("2022-01-01 disposed of A\n", 275),
+  (
+    "corrected (misread): 2020-02-01 received S: Sr-90=28.79y,Y-90=64.05h, 38000000Bq on 2020-01-01\n",
+    411,
+  ),
+  ("voided (kept): 2022-01-01 disposed of A\n", 446),
+]
+
+const receive_n = "receive N H-3 1Bq --reference 2020-01-01 --on 2020-01-01"
+const n_line = "2020-01-01 received N: H-3=12.32y, 1Bq on 2020-01-01\n"
+
+fn lines_before(cut: Int) -> Text {
+  interrupted_lines.filter(((_, end)) => end <= cut).map(((line, _)) => copy line).join("")
+}
+
+// Puts that ledger on the machine, and returns its journal.1.
+fn restore_interrupted_ledger() -> List<u8> {
+  for (name, contents) in interrupted_ledger { write_file("ledger/{name}", contents) }
+  bytes_of(log_paths[1])
+}
+
+test "an existing ledger's copy of its lines can be cut anywhere after its heading" with scenarios {
+  set_time_limit(120s)
+  scenarios.run(main, autostart: false, () => {
+    journal = restore_interrupted_ledger()
+    for cut in 64..journal.size {
+      _ = restore_interrupted_ledger()
+      write_file(log_paths[1], journal[..cut])
+      expect run_command("history").exit_code == 3 and run_command(receive_n).exit_code == 3
+
+      remove_file(note_path)
+      whole = lines_before(cut)
+      expect run_command("history") == CommandResult { stdout: whole, stderr: no_note_warning }
+      expect run_command(receive_n).stderr.starts_with(no_note_warning)
+      expect run_command("history") == CommandResult { stdout: whole + n_line }
+    }
+  })
+}
+
+test "damage that has something whole after it isn't taken for a cut" with scenarios {
+  set_time_limit(120s)
+  scenarios.run(main, autostart: false, () => {
+    journal = restore_interrupted_ledger()
+    remove_file(note_path)
+
+    // The first lacks just the disposal, and the second has a cut as well as a changed byte.
+    var cases: List<List<u8>> = [
+      journal[..247] + journal[275..],
+      journal[..200] + [0] + journal[201..430],
+    ]
+    for at in 64..446 {
+      cases.push(journal[..at] + [journal[at] ^ 1] + journal[at + 1..])
+    }
+
+    for damaged in cases {
+      write_file(log_paths[1], damaged)
+      for command in ["history", receive_n] {
+        result = run_command(command)
+        expect result.exit_code == 3 and result.stdout == ""
+      }
+
+      expect bytes_of(log_paths[1]) == damaged
+    }
+  })
+}
+
+test "a cut journal can be used again, whatever failed while its lines were copied" with scenarios {
+  set_time_limit(120s)
+  with_ledger(() => {
+    _ = output_of("receive LAST H-3 1Bq --reference 2020-01-01 --on 2020-01-01")
+    _ = simulate(replay: kill_before_sync, () => run_command(Action.receive.arguments))
+    _ = simulate(() => run_command(receive_n))
+    for path in log_paths { write_file(path, bytes_of(path).cut_bytes("LAST").0) }
+    remove_file(note_path)
+
+    expect run_command("history") == CommandResult { stdout: a_line, stderr: no_note_warning }
+    expect output_of(receive_n) == n_line
+    expect run_command("history") == CommandResult { stdout: a_line + n_line }
+  })
+}
+
 // A plain model of the whole program, which shares no code with it. With so few ids and days,
 // entries often name the same source or fall on the same day.
 type Label = a | b | c | d | e

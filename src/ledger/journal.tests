@@ -112,6 +112,12 @@ type Bit = Int where 0 <= it <= 7
 // For each receipt after the first, whether its run was killed before it synced the entry.
 type Crashes = List<Bool> where it.size <= 5
 
+fn enter_and_crash(entry: Entry) {
+  var log = wal.open_existing("lab", log_name, _ => true)
+  with wal.Wal = edit log { _ = wal.write(bytes.encode(Line.of(entry))) }
+  wal.crashed(log)
+}
+
 type Backup = List<List<u8>>
 
 fn back_up() -> Backup { log_paths("lab").map(path => io.read(path)) }
@@ -148,9 +154,7 @@ test "no damage or partial restore loses a confirmed entry without a refusal or 
   for i, is_crash in crashes {
     entry = receipt("{i}", 0)
     if is_crash {
-      var log = wal.open_existing("lab", log_name, _ => true)
-      with wal.Wal = edit log { _ = wal.write(bytes.encode(Line.of(entry))) }
-      wal.crashed(log)
+      enter_and_crash(entry)
     } else {
       enter(entry)
       confirmed.push(entry)
@@ -182,4 +186,51 @@ test "no damage or partial restore loses a confirmed entry without a refusal or 
   }
 
   expect has_warned() or confirmed.all(entry => found.has(entry))
+}
+
+// Some receipts, and then a cut. A disk may leave zeros in place of what it lost.
+data Round { crashes: Crashes, at: u16, leaves_zeros: Bool }
+type Rounds = List<Round> where it.size <= 3
+
+// These dates are saved as the two bytes that the log has to escape.
+fn numbered_receipt(number: Int) -> Entry { receipt("<{number}>", 180, reference: 165) }
+
+// A receipt's record ends with its id.
+fn end_of(entry: Entry, contents: [u8]) -> Int? {
+  ending = "{entry.id()}\n"
+  (try contents.find_bytes(ending)) + ending.size
+}
+
+test "whatever came before, a cut journal with no note gives exactly its whole lines, and goes on" (
+  rounds: Rounds,
+) {
+  var kept: List<Entry> = [numbered_receipt(0)]
+  enter(kept[0])
+  for round in rounds {
+    for is_crash in round.crashes {
+      entry = numbered_receipt(kept.size)
+      if is_crash { enter_and_crash(entry) } else { enter(entry) }
+      kept.push(entry)
+    }
+
+    for path in log_paths("lab") {
+      var contents = io.read(path)
+      first = end_of(kept[0], contents) else continue
+      (size, used) = (contents.size, contents.trim_chars("\0").size)
+      contents.truncate(first + Int(round.at) % (used - first + 1))
+      kept.retain(entry => end_of(entry, contents) is not none)
+      if round.leaves_zeros { contents.grow_to(size, 0) }
+      io.save(path, contents)
+    }
+
+    io.remove(note_path("lab"))
+    expect enter(disposal("unknown", 0)) fails sources.Refusal(_)
+    Log.lines.clear()
+    expect read("lab").lines == kept.map(entry => Line.of(entry)) and has_warned()
+
+    kept.push(numbered_receipt(kept.size))
+    enter(kept[kept.size - 1])
+    Log.lines.clear()
+    expect read("lab").lines == kept.map(entry => Line.of(entry)) and not has_warned()
+  }
 }

@@ -1,0 +1,2 @@
+
+1824182327 369 5 1 15
