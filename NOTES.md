@@ -16,6 +16,7 @@ The *entries in force* are those that weren't voided, as last corrected, in thei
 8. Nothing is erased: the history only grows, and nothing that's recorded later changes an answer `--as-of N`.
 9. A part that was given an activity has that activity of the parent on the day of its split, to the digits that a report shows.
 10. Splits by weight, and ledgers that earlier versions wrote, give the same lines and answers as they did then.
+11. Recovering a journal that was cut short never changes, reorders or invents a line, and always comes with a warning.
 
 ## Other rules
 - Dates are whole days, and a year is 365.25 of them. They aren't compared with today's, so a future one is accepted.
@@ -34,6 +35,7 @@ The *entries in force* are those that weren't voided, as last corrected, in thei
 - An activity in Bq, whether certified or on arrival, can't exceed 1e40. A certified one can't be under 1e-40, and a part's stated activity and a half-life's number have the same range.
 - Reports have seven significant digits. An activity under 1e-100 Bq is shown as 0, and has no sensitivity.
 - The inventory lists only the sources that are held on the date. Asking for any other by its id gives zeros and the reason.
+- In a journal that was cut short, a line is whole only if the byte that ends it is there. If a crash left lines in both of the journal's files, the newer one decides.
 - A command waits for another that's writing to the same ledger.
 - A correction replaces a source's receipt, split or disposal in its place among the entries, and can change anything but the source's id. A void withdraws one. A part has no receipt of its own.
 - Either is refused if the source has no such entry in force, or if any entry in force would then be refused. The message gives the line of the first such entry, which may be the corrected one. Nothing is voided unasked.

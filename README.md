@@ -58,7 +58,7 @@ The first six rules count only the entries in force. What the proofs leave out c
 - **Corrections and voids.** One is accepted exactly when its source has such an entry in force, every entry in force is then still accepted, and a correction changes the entry's line. A correction takes that entry's place, a void removes it and leaves the source none of that kind, and no other entry changes. A refused one changes nothing in the history.
 - **A correction and the past.** Before both its old and its new date, the same sources are held as without it, with the same activities and sensitivities.
 - **Nothing is erased.** An accepted command adds one line to the end of the history, and changes no other. Looking back to line N gives exactly the lines, the entries in force and the ledger that there were then.
-- **Recording.** An entry, a correction or a void is written only if it was accepted, and confirmed only after the log has reported it synced. A command writes at most one record, and a report writes none. The program's own code never removes or replaces a file.
+- **Recording.** An entry, a correction or a void is written only if it was accepted, and confirmed only after the log has reported it synced. A command writes at most one record, and a report writes none. The program's own code never removes a file. It replaces one only to mend a cut, when there's no whole journal.end, the change was accepted, and it has first made two copies. That those are of the journal's two files is only tested.
 - **Replay.** A line that this version saves reads back as the same line. So a session's records, read in order, give exactly that session's history, and the history alone decides the ledger.
 
 The proofs rely on Stet's libraries, and say nothing of a run that stops on an internal error (a panic). These steps around the proved rules are only tested:
@@ -73,7 +73,7 @@ The proofs rely on Stet's libraries, and say nothing of a run that stops on an i
 - Turning a part's exact fraction into a float, and adding up the inventory, which round. In the tests, splits change totals by less than one part in 10¹². The whole program's activity reports and history are compared with a plain model's, on generated entries, corrections and voids.
 - That the printed reports are a new ledger's, that `--as-of` prints every earlier answer again, and that a refusal gives the right entry's line. These use generated commands too.
 - That each command takes under a second with 5,000 entries and 1,000 corrections, on the built-in chains. A report's time grows with its rows: the whole inventory's `sensitivity` took half a second for 5,000 radium sources, so more parts or longer chains can take it over a second.
-- That each run is given all of the log's records, in order, and that confirmed entries, corrections and voids survive kills, power cuts, disk faults and simultaneous commands. So does what a report has shown, unless the disk had failed a write. That the checks below notice damage and partial restores. A ledger that the first version wrote still gives the same reports, and can be corrected. One with an earlier version's corrections and voids reads as it did.
+- That each run is given all of the log's records, in order, and that confirmed entries, corrections and voids survive kills, power cuts, disk faults and simultaneous commands. So does what a report has shown, unless the disk had failed a write. That the checks below notice damage and partial restores. That a cut journal gives exactly its whole lines and takes new ones, with cuts at every byte, after crashes, and with faults as it's mended. That the warning about lost entries lasts until the history has a new line. A ledger that the first version wrote still gives the same reports, and can be corrected. One with an earlier version's corrections and voids reads as it did.
 - Every unit of activity and of time, against its definition. That includes turning a half-life into the days of T above.
 - Reading the command line, which refuses a chain that names a nuclide twice and a split that mixes its two forms, and wording the lines and the reports.
 - The built-in chains, though not against a data table. A test fails if any figure changes, and each parent's half-life agrees within 5% with its specific activity, which is also from memory.
@@ -82,4 +82,4 @@ The proofs rely on Stet's libraries, and say nothing of a run that stops on an i
 Each run checks the journal's checksums, that each correction or void had an entry to act on, and that the entries now in force keep the ledger's rules, and refuses a damaged journal. It also refuses a journal that was emptied, or has lost entries from its end, but only as far as the file journal.end can show that, which notes the length after each write:
 - If journal.end is missing or damaged, the command warns on standard error, and goes on with the entries before any cut or damage at the journal's end. Compare `history` with your records before you record anything, since the first entry, correction or void that's accepted ends the warnings by writing a new note. A refused one doesn't.
 - An entry is noted before it's confirmed, and the command warns if the disk fails to save the note. The loss of an entry that was never noted isn't noticed. Nor is any loss if journal.end was replaced by an older copy too, as when the whole folder is, or if the journal was replaced by another ledger's that has at least as many entries.
-- If there's no backup of a journal that was cut short, remove journal.end to go on with the entries that are left.
+- A journal that was cut short is refused as "cut short" or as "damaged". If there's no backup, remove journal.end to go on with every line that's whole before the cut. If the journal's files need mending, the first change that's accepted does that, after copying them into the folder cut-1 (or cut-2, and so on) inside the ledger. Damage that has whole lines after it isn't a cut, and needs a backup.

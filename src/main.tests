@@ -1000,6 +1000,63 @@ test "an existing ledger's copy of its lines can be cut anywhere after its headi
   })
 }
 
+// Runs a scene on that ledger with no note, and with journal.1, which it's given, cut in its last
+// line.
+fn with_cut_copy(scene: fn([u8])) {
+  scenarios.run(main, autostart: false, () => {
+    damaged = copy restore_interrupted_ledger()[..430]
+    write_file(log_paths[1], damaged)
+    remove_file(note_path)
+    scene(damaged)
+  })
+}
+
+test "a cut copy is left alone until a change is accepted, and then kept" with scenarios {
+  with_cut_copy(damaged => {
+    expect output_of("activity A --on 2023-01-01").contains("A was disposed of on 2022-01-01")
+    expect run_command("dispose A --on 2023-01-01").exit_code == 1
+    expect bytes_of(log_paths[1]) == damaged and read_file_bytes("ledger/cut-1/journal.1") is none
+
+    expect run_command("void disposal A --reason kept") == CommandResult {
+      stdout: interrupted_lines[4].0,
+      stderr: no_note_warning
+        + "the journal was cut short, and its files were copied to ledger/cut-1 before it was mended\n",
+    }
+
+    write_file(log_paths[1], damaged[..200])
+    remove_file(note_path)
+    expect run_command(receive_n).stderr.contains("ledger/cut-2")
+    expect bytes_of("ledger/cut-1/journal.1") == damaged
+    expect bytes_of("ledger/cut-2/journal.1") == damaged[..200]
+  })
+}
+
+test "whatever fails in mending a cut, the lines, the warning and the damaged file are kept"
+    with scenarios {
+  set_time_limit(120s)
+  with_cut_copy(damaged => {
+    whole = lines_before(damaged.size)
+    result = simulate(() => run_command(receive_n))
+    scenarios.power_loss()
+    history = run_command("history")
+    if result.exit_code == 0 or history.stdout != whole {
+      expect history.stdout == whole + n_line
+    } else {
+      expect history.stderr == no_note_warning
+    }
+
+    expect [log_paths[1], "ledger/cut-1/journal.1"].any(path => read_file_bytes(path) == damaged)
+    _ = run_command(receive_n)
+    expect output_of("history") == whole + n_line
+  })
+}
+
+test "mending a cut takes its turn with any other command" with scenarios {
+  set_time_limit(120s)
+  other = each("history", "dispose B --on 2023-01-01")
+  with_cut_copy(_ => check_concurrent(receive_n, other, reads: ["history"]))
+}
+
 test "damage that has something whole after it isn't taken for a cut" with scenarios {
   set_time_limit(120s)
   scenarios.run(main, autostart: false, () => {

@@ -56,3 +56,20 @@ diff before after
 diff before after
 "$PROGRAM" activity --on 2025-01-01 > out
 [ "$(awk '$2 == "Ra-226" && $1 == "R" sprintf("%.7g", $3 * 10)' out | wc -l)" -eq 50000 ]
+
+# A cut has the log copy its lines at the next change, and a cut in that copy can be got past too.
+"$PROGRAM" history > before
+cut_last_line() {
+  file=$(ls -S ledger/journal.[01] | head -n 1)
+  truncate -s "$(grep -abo "$1" "$file" | tail -n 1 | cut -d: -f1)" "$file"
+  rm ledger/journal.end
+}
+receive CUT1 Co-60
+receive CUT2 Co-60
+for id in CUT2 CUT1; do
+  cut_last_line "$id"
+  "$PROGRAM" dispose S1 --on 2021-01-01 > out 2> err
+done
+grep -qF ledger/cut-1 err
+"$PROGRAM" history > after
+cat before out | cmp - after

@@ -3,12 +3,12 @@
 pub module
 
 import bytes
-import crc
 import io
 import tasks
 import server/wal
+import ./copies { Cut }
 import ./entries { Change, Line }
-import ./history { History }
+import ./history { History, Inconsistent }
 import ./sources { Ledger }
 
 const log_name = "journal"
@@ -16,7 +16,8 @@ const log_name = "journal"
 // Once a log has been created, one of its two files is at least this long, even with no records.
 const least_log_bytes = 64
 
-// `append` is the only way into the log, and nothing here removes or replaces a file.
+// `append` is the only way to add to the log. Nothing here removes a file, and only `mend` replaces
+// one.
 claim never uses wal.write except [append]
 
 claim never uses files except [
@@ -26,6 +27,7 @@ claim never uses files except [
   io.sync,
   wal.open_existing,
   append,
+  mend,
 ]
 
 pub type Problem =
@@ -66,8 +68,10 @@ pub fn read(folder: Path) -> History {
   if not exists(folder) { fail Problem.no_ledger }
 
   _lock = io.lock("{folder}/", shared: true)
-  _ = check_note(folder)
+  has_note = check_note(folder)
   sync_log(folder)
+  if not has_note and find_cut(folder) is some(cut) { return history_before(cut) }
+
   var run = Run {}
   wal.read(folder, log_name, saved => run.replay(saved))
   History.of(run.lines)
@@ -87,6 +91,11 @@ pub fn record(folder: Path, change: Change) -> Line {
   // The writer saves a note as it ends. Where there was none, only a new line may end the warning.
   claim before wal.run_writer(_, _) { noted_entries returned some(_) or wal.write returned _ }
 
+  // A cut is only made final without a note, and for a change that's accepted.
+  claim before mend(_, _) {
+    not (noted_entries returned some(_)) and History.apply(_, change) returned _
+  }
+
   if not exists(folder) {
     // A refused entry mustn't leave an empty ledger behind, to be mistaken for the real one.
     :enter(:receipt(receipt)) = change else fail Problem.no_ledger
@@ -98,6 +107,12 @@ pub fn record(folder: Path, change: Change) -> Line {
   // The log has a lock of its own, but that turns a second run away, and this makes it wait.
   _lock = io.lock("{folder}/")
   has_note = exists(folder) and check_note(folder)
+  if not has_note and find_cut(folder) is some(cut) {
+    var trial = history_before(cut)
+    _ = trial.apply(change)
+    mend(folder, cut)
+  }
+
   var run = Run {}
   var log = wal.open_existing(folder, log_name, saved => run.replay(saved))
   log.disable_checkpoints()
@@ -170,6 +185,36 @@ fn Run.replay(edit self, saved: [u8]) -> Bool {
   true
 }
 
+// The log gets past any other cut by itself.
+fn find_cut(folder: Path) -> Cut? {
+  if not log_paths(folder).all(path => io.exists(path)) { return none }
+  copies.find_cut(log_paths(folder).map(path => io.read(path)))
+}
+
+fn history_before(cut: Cut) -> History {
+  var run = Run {}
+  for saved in cut.records {
+    if not run.replay(saved) { fail Inconsistent {} }
+  }
+
+  History.of(run.lines)
+}
+
+// Makes the log one that opens, after copying both of its files into a new folder.
+fn mend(folder: Path, cut: Cut) {
+  claim before io.save(_, _, _) { io.copy_file.calls.size == 2 and io.copy_file never failed }
+  claim never uses files except [files.read, io.make_folders, io.copy_file, io.save]
+
+  var number = 1
+  while io.exists("{folder}/cut-{number}") { number += 1 }
+  kept: Path = "{folder}/cut-{number}"
+  io.make_folders(kept)
+  for i, path in log_paths(folder) { io.copy_file(path, log_paths(kept)[i]) }
+
+  io.save(log_paths(folder)[cut.file], cut.mended)
+  Log.line("the journal was cut short, and its files were copied to {kept} before it was mended")
+}
+
 // A run that was killed may have left an entry that isn't synced, and once that's been reported,
 // a power cut mustn't take it back.
 fn sync_log(folder: Path) {
@@ -236,8 +281,7 @@ fn noted_entries(folder: Path) -> Int? {
 // note may follow.
 fn parse_note(note: [u8]) -> Int? {
   (line, some(_)) = note.trim_start().cut('\n') else return none
-  (checksum, some(numbers)) = line.cut(' ') else return none
-  if checksum.parse_digits(10) != Int(crc.crc32c(0, numbers)) { return none }
+  numbers = try copies.checked(line)
   (try (try numbers.split(' ').get(1)).parse_digits(10)) - 1
 }
 
