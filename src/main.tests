@@ -559,6 +559,21 @@ test "a part with a stated activity has its source's sensitivities" with scenari
   })
 }
 
+fn future_warning(date: Str) -> Text {
+  "warning: {date} is more than 90 days in the future; if that's a slip, correct the entry\n"
+}
+
+test "a mistyped year is recorded, with a warning" with scenarios {
+  with_ledger(() => {
+    line = "2206-01-01 disposed of A\n"
+    expect run_command("dispose A --on 2206-01-01")
+      == CommandResult { stdout: line, stderr: future_warning("2206-01-01") }
+    expect run_command("history") == CommandResult { stdout: a_line + line }
+    expect run_command("receive B Co-60 1GBq --reference 2072-01-05 --on 2020-01-05").stderr
+      == future_warning("2072-01-05")
+  })
+}
+
 table Action | arguments: Str {
   receive    | "receive B Co-60 1GBq --reference 2020-01-01 --on 2020-03-01"
   split      | "split A B=1 C=3 --on 2021-01-01"
