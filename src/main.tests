@@ -1,5 +1,6 @@
 // These tests run the real main on a simulated machine.
 import tasks
+import time
 import server/scenarios {
   CommandResult, check_all_or_nothing, check_concurrent, read_file_bytes, remove_file, run_command,
   start_command, write_file,
@@ -571,6 +572,50 @@ test "a mistyped year is recorded, with a warning" with scenarios {
     expect run_command("history") == CommandResult { stdout: a_line + line }
     expect run_command("receive B Co-60 1GBq --reference 2072-01-05 --on 2020-01-05").stderr
       == future_warning("2072-01-05")
+  })
+}
+
+// Sets the machine's clock.
+fn set_time(text: Str) {
+  moment = time.parse(text) else panic("it's a time")
+  scenarios.move_clock(moment - Moment.from_ms(scenarios.checkpoint().at))
+}
+
+test "an entry or a correction warns of just its dates that are over 90 days away, and nothing else does"
+    with scenarios {
+  set_time_limit(120s)
+  now = each("2028-01-07T00:00:00Z", "2028-01-07T23:59:00Z")
+
+  // The second is 90 days on, in a leap year.
+  dates = ["2028-01-07", "2028-04-06", "2028-04-07", "2082-01-07"]
+  (on, reference) = (dates[each(0..4)], dates[each(0..4)])
+  scenarios.run(main, autostart: false, () => {
+    set_time(now)
+    _ = output_of(receive_a)
+    of_on: Text = if on > dates[1] { future_warning(on) } else { "" }
+    of_both = of_on
+      + if reference > dates[1] and reference != on { future_warning(reference) } else { "" }
+    for (command, warnings) in [
+      ("receive R H-3 1Bq --reference {reference} --on {on}", of_both),
+      ("receive R H-3 2Bq --reference {reference} --on {on} --correct x", of_both),
+      ("split A B=1 C=1 --on {on}", of_on),
+      ("split A B=1Bq C=rest --on {on} --correct x", of_on),
+      ("dispose B --on 2028-01-07 --correct x", "sources: B has no disposal in force\n"),
+      ("dispose B --on {on}", of_on),
+      ("dispose B --on {on}", "sources: B was disposed of on {on}\n"),
+      ("dispose B --on 9999-12-31 --correct x", future_warning("9999-12-31")),
+      ("dispose B --on {on} --correct x", of_on),
+      ("activity --on {on}", ""),
+      ("sensitivity R --on {on}", ""),
+      ("history", ""),
+      ("void disposal B --reason x", ""),
+      ("void split A --reason x", ""),
+      ("void receipt R --reason x", ""),
+    ] {
+      result = run_command(command)
+      expect result.stderr == warnings
+      expect result.exit_code == if warnings.starts_with("sources:") { 1 } else { 0 }
+    }
   })
 }
 
