@@ -17,9 +17,10 @@ The *entries in force* are those that weren't voided, as last corrected, in thei
 9. A part that was given an activity has that activity of the parent on the day of its split, to the digits that a report shows.
 10. Splits by weight, and ledgers that earlier versions wrote, give the same lines and answers as they did then.
 11. Recovering a journal that was cut short never changes, reorders or invents a line, and always comes with a warning.
+12. Nothing depends on today's date but the warning about a date in the future.
 
 ## Other rules
-- Dates are whole days, and a year is 365.25 of them. They aren't compared with today's, so a future one is accepted.
+- Dates are whole days, and a year is 365.25 of them. A future one is accepted. If both of a receipt's dates are too far ahead, each gets a warning, unless they're the same.
 - A source still counts on the day of its disposal.
 - A certificate's activity is the parent's, and the daughters start at zero.
 - A source holds nothing before the date of its receipt, even if it was certified earlier.

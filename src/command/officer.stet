@@ -5,6 +5,7 @@ import cli
 import error
 import io
 import system
+import time { Date }
 import ledger/entries { Change, Disposal, Entry, Receipt, Split }
 import ledger/history { History, Inconsistent, Objection }
 import ledger/inventory { Detail }
@@ -16,6 +17,9 @@ import ./measurements
 import ./notation { Invalid }
 import ./reports
 
+// A date that's more days than this after today is likely to be a slip.
+const max_days_ahead = 90
+
 table Exit      | code: u8 {
   refused       | 1
   bad_arguments | 2
@@ -25,6 +29,9 @@ table Exit      | code: u8 {
 
 pub fn run() -> u8 {
   claim before io.write_stdout(_) { perform returned _ }
+
+  // Nothing but that warning depends on today's date.
+  claim never uses Clock.now except [warn_of_future_dates]
 
   arguments = cli.read<Arguments>("sources") catch e { return cli.report(e) }
   folder: Path = if arguments.ledger is some(named) { named.path() } else { "ledger" }
@@ -111,7 +118,23 @@ fn change_for(entry: Entry, correct: cli.AnyText?) -> Change {
 fn record(folder: Path, change: Change) -> Text {
   claim if succeeds { journal.record(_, change) returned _ }
 
-  reports.line_text(journal.record(folder, change))
+  line = journal.record(folder, change)
+  if line is not :voided(_, _) { warn_of_future_dates(line.entry()) }
+  reports.line_text(line)
+}
+
+fn warn_of_future_dates(entry: Entry) {
+  var dates: List<Date> = [entry.date()]
+  if entry is :receipt(receipt) { dates.push_unique(receipt.certificate.reference) }
+
+  today = time.date(Clock.now())
+  for date in dates {
+    if date.day_number() - today.day_number() > max_days_ahead {
+      Log.line(
+        "warning: {date} is more than {max_days_ahead} days in the future; if that's a slip, correct the entry"
+      )
+    }
+  }
 }
 
 fn report(folder: Path, id: Text?, query: Query, detail: Detail) -> Text {

@@ -35,7 +35,7 @@ pub fn Entry.id(self) -> read Id {
   }
 }
 
-pub spec fn Entry.date(self) -> Date {
+pub fn Entry.date(self) -> Date {
   match self {
     :receipt(receipt) => receipt.date
     :split(split) => split.date
