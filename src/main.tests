@@ -56,6 +56,36 @@ test "a refusal says why, and records nothing" with scenarios {
   })
 }
 
+test "an option that takes a value can't be given twice, even with the same one" with scenarios {
+  with_ledger(() => {
+    receive = "receive B Co-60 1GBq --reference 2020-01-01 --on 2020-01-01"
+    for (command, option) in [
+      ("{receive} --on 2021-01-01", "--on"),
+      ("{receive} --reference=2020-01-01", "--reference"),
+      ("{receive} --ledger other --ledger ledger", "--ledger"),
+      ("--ledger ledger {receive} --ledger other", "--ledger"),
+      (
+        "receive A H-3 1Bq --reference 2020-01-01 --on 2020-01-01 --correct x --correct y",
+        "--correct",
+      ),
+      ("split A B=1 C=1 --on 2021-01-01 --on 2021-01-01", "--on"),
+      ("dispose A --on 2021-01-01 --correct x --correct x", "--correct"),
+      ("void receipt A --reason x --reason x", "--reason"),
+      ("activity --on 2021-01-01 --unit Bq --unit Bq", "--unit"),
+      ("sensitivity --on 2021-01-01 --as-of 1 --as-of 1", "--as-of"),
+      ("history --as-of 1 --as-of 1", "--as-of"),
+      ("--ledger ledger --ledger ledger chains", "--ledger"),
+    ] {
+      result = run_command(command)
+      expect result.exit_code == 2 and result.stdout == ""
+      expect result.stderr.contains("{option} was given twice")
+    }
+
+    expect run_command("--ledger other history").exit_code == 3
+    expect output_of("history --current --numbered --current --numbered") == "1 {a_line}"
+  })
+}
+
 test "a mistyped folder isn't taken for an empty ledger" with scenarios {
   with_ledger(() => {
     expect run_command("--ledger typo history")
