@@ -43,5 +43,6 @@ The *entries in force* are those that weren't voided, as last corrected, in thei
 - A correction is refused if it would leave the entry's line as it is, whatever its reason. So the same activity in another unit is refused, but the same half-life in another unit is a correction.
 - A reason is one line of printable text, with no tab, and isn't blank. It's kept as it was typed, and may begin with a dash.
 - Neither a correction nor a void creates a ledger.
+- An option that takes a value can't be repeated, even with the same value. A flag can.
 - `--as-of N` takes a whole number from 1 up. One that's beyond the history is refused, however large it is.
 - With 5,000 entries and 1,000 corrections, each command takes under a second.

@@ -43,7 +43,7 @@ The last prints this. A sensitivity is the percentage by which the activity chan
 - **The record.** `history` lists every line that was confirmed, wrong ones included. `--current` lists only the entries in force. `--numbered` gives each line's number in the full history, which for an entry in force is that of the line that last set it.
 - **Looking back.** With `--as-of N`, `activity`, `sensitivity` and `history` answer as they did when the history had N lines.
 - **The ledger** is the folder ./ledger, or the one that `--ledger FOLDER` names. The first receipt creates it. To back it up, copy the whole folder while no command is running. Once this version has recorded, corrected or voided a split of either form, earlier versions refuse the ledger. So does one from before corrections and voids, once it has any of those.
-- **Exit codes** are 1 if the ledger refuses the command, 2 for a mistake in the command line, 3 if the ledger is missing or damaged or the disk fails, and 4 if the command was carried out but its output was lost. After a crash or a 3, repeat the command, which is refused if the entry, correction or void was kept. `history` shows that too, but a disk that has failed a write can show an entry and still lose it.
+- **Exit codes** are 1 if the ledger refuses the command, 2 for a mistake in the command line, such as giving an option's value twice, 3 if the ledger is missing or damaged or the disk fails, and 4 if the command was carried out but its output was lost. After a crash or a 3, repeat the command, which is refused if the entry, correction or void was kept. `history` shows that too, but a disk that has failed a write can show an entry and still lose it.
 
 The code has three layers: src/physics, src/ledger and src/command.
 

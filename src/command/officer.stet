@@ -33,7 +33,7 @@ pub fn run() -> u8 {
   // Nothing but that warning depends on today's date.
   claim never uses Clock.now except [warn_of_future_dates]
 
-  arguments = cli.read<Arguments>("sources") catch e { return cli.report(e) }
+  arguments = cli.read<Arguments>("sources", reject_repeats: true) catch e { return cli.report(e) }
   folder: Path = if arguments.ledger is some(named) { named.path() } else { "ledger" }
   output = perform(folder, arguments.command) catch e {
     return match e {
