@@ -86,6 +86,16 @@ test "an option that takes a value can't be given twice, even with the same one"
   })
 }
 
+test "an invisible character doesn't make a second source" with scenarios {
+  with_ledger(() => {
+    receipt = run_command("receive A\u{200b} Co-60 1GBq --reference 2020-01-01 --on 2020-01-01")
+    expect receipt.exit_code == 2 and receipt.stderr.contains("U+200B")
+    split = run_command("split A a=1 a\u{ad}=1 --on 2021-01-01")
+    expect split.exit_code == 2 and split.stderr.contains("U+00AD")
+    expect output_of("history") == a_line
+  })
+}
+
 test "a mistyped folder isn't taken for an empty ledger" with scenarios {
   with_ledger(() => {
     expect run_command("--ledger typo history")
