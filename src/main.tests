@@ -96,6 +96,62 @@ test "an invisible character doesn't make a second source" with scenarios {
   })
 }
 
+// Unicode's default-ignorable characters, by the first and the last of each range.
+const invisible_ranges: List<(Text, Text)> = [
+  ("00AD", "00AD"),
+  ("034F", "034F"),
+  ("061C", "061C"),
+  ("115F", "1160"),
+  ("17B4", "17B5"),
+  ("180B", "180F"),
+  ("200B", "200F"),
+  ("202A", "202E"),
+  ("2060", "206F"),
+  ("3164", "3164"),
+  ("FE00", "FE0F"),
+  ("FEFF", "FEFF"),
+  ("FFA0", "FFA0"),
+  ("FFF0", "FFF8"),
+  ("1BCA0", "1BCA3"),
+  ("1D173", "1D17A"),
+  ("E0000", "E0FFF"),
+]
+
+fn char_of(code: Str) -> Char {
+  Char.of(u32(code.parse_digits(16) else panic("it's in hex"))) else panic("it's a character")
+}
+
+test "no command gives a new source an id with any invisible character, wherever it is"
+    with scenarios {
+  set_time_limit(120s)
+  with_ledger(() => {
+    _ = output_of("receive S H-3 1Bq --reference 2020-01-01 --on 2020-01-01")
+    _ = output_of("split S S1=1 S2=1 --on 2021-01-01")
+    before = output_of("history")
+    for code in invisible_ranges.flat_map(((first, last)) => [copy first, copy last]) {
+      char = char_of(code)
+      for command in [
+        "receive {char}B H-3 1Bq --reference 2020-01-01 --on 2020-01-01",
+        "split A B{char}1=1 C=1 --on 2021-01-01",
+        "split A B=1Bq C{char}=rest --on 2021-01-01",
+        "split S S1=1 S2=1 {char}=1 --on 2021-01-01 --correct x",
+      ] {
+        result = run_command(command)
+        expect result.exit_code == 2 and result.stderr.contains("U+{code}")
+      }
+    }
+
+    expect output_of("history") == before
+  })
+}
+
+test "visible letters that look alike make different ids" with scenarios {
+  with_ledger(() => {
+    parts = "\u{391}=1 \u{410}=1 \u{c5}=1 A\u{30a}=1"
+    expect output_of("split A {parts} --on 2021-01-01") == "2021-01-01 split A: {parts}\n"
+  })
+}
+
 test "a mistyped folder isn't taken for an empty ledger" with scenarios {
   with_ledger(() => {
     expect run_command("--ledger typo history")
@@ -1050,6 +1106,38 @@ test "splits that an earlier version corrected or voided read as they did" with 
 
     expect output_of("activity A --on 2024-01-01").contains("Sr-90    6720591\n")
     expect output_of("activity C --on 2024-01-01 --as-of 3").contains("Sr-90    2.73243e-12\n")
+  })
+}
+
+// Likewise, the last version that took invisible characters in an id wrote this one.
+const invisible_ledger = embed "golden_invisible/"
+
+test "a source that already has an invisible character in its id can still be used" with scenarios {
+  scenarios.run(main, autostart: false, () => {
+    for (name, contents) in invisible_ledger { write_file("ledger/{name}", contents) }
+    (received, part) = ("S\u{200b}", "a\u{ad}")
+    expect output_of("history") == """
+      2020-01-01 received {received}: H-3=12.32y, 1Bq on 2020-01-01
+      2020-01-01 received T: H-3=12.32y, 2Bq on 2020-01-01
+      2020-01-01 split T: a=1 {part}=1
+
+      """
+    for command in [
+      "activity {received} --on 2020-01-01",
+      "sensitivity {part} --on 2020-01-01",
+      "receive {received} H-3 3Bq --reference 2020-01-01 --on 2020-01-01 --correct x",
+      "receive T H-3 4Bq --reference 2020-01-01 --on 2020-01-01 --correct x",
+      "split {received} B=1 C=1 --on 2021-01-01",
+      "split {received} B=1 C=2 --on 2021-01-01 --correct x",
+      "dispose {part} --on 2021-01-01",
+      "dispose {part} --on 2021-01-02 --correct x",
+      "void disposal {part} --reason x",
+      "void split {received} --reason x",
+      "void receipt {received} --reason x",
+      "split T a=1 b=1 --on 2020-01-01 --correct x",
+    ] {
+      _ = output_of(command)
+    }
   })
 }
 

@@ -1,0 +1,2 @@
+
+3883277872 241 4 1 15
