@@ -31,6 +31,7 @@ The *entries in force* are those that weren't voided, as last corrected, in thei
 - When an earlier entry is corrected, a part that was given an activity keeps it, and the `rest` takes up the difference. If that would leave it nothing, the correction is refused.
 - Entries may be recorded out of date order, but a split or a disposal can't be dated before its source was held. A source that was split or disposed of takes no further entry, whatever the date.
 - An id is one word, and is compared character by character, so ids that look alike can differ. It's taken while any entry in force uses it, even after a disposal. Otherwise it's unknown, and free.
+- A corrected split can't keep a part whose id has an invisible character, even if the split had it before.
 - A receipt keeps the half-lives that it was recorded with. If receipts give one nuclide different half-lives, the inventory has one total for it, and a sensitivity to each. The same length in another unit isn't a different one.
 - A chain is one line of descent, with up to 20 different nuclides. Decays that branch off it aren't followed.
 - An activity in Bq, whether certified or on arrival, can't exceed 1e40. A certified one can't be under 1e-40, and a part's stated activity and a half-life's number have the same range.

@@ -31,6 +31,7 @@ The last prints this. A sensitivity is the percentage by which the activity chan
 
       sources receive G1 Mo-99=65.94h,Tc-99m=6.007h@87.6% 2Ci --reference 2027-01-08 --on 2027-01-05
 
+- **Ids.** A new source's id can't have an invisible character (one of Unicode's default-ignorable ones), as pasted text may. The message gives its code point, such as U+200B. A source that already has such an id can still be used. Visible letters that only look alike, such as a Latin A and a Greek one, make different ids.
 - **Dates.** If an entry or a correction has a date or a reference date that's more than 90 days after today (UTC), it's recorded as usual, with a warning on standard error. Other wrong dates pass in silence, such as one in the past or a month ahead, so read the line that's confirmed.
 - **Correcting.** Give the whole command as it should have been, with `--correct REASON`. It replaces that source's receipt, split or disposal in its place, and carries through to the source's parts. Anything but the source's id can change:
 
@@ -77,7 +78,7 @@ The proofs rely on Stet's libraries, and say nothing of a run that stops on an i
 - That each run is given all of the log's records, in order, and that confirmed entries, corrections and voids survive kills, power cuts, disk faults and simultaneous commands. So does what a report has shown, unless the disk had failed a write. That the checks below notice damage and partial restores. That a cut journal gives exactly its whole lines and takes new ones, with cuts at every byte, after crashes, and with faults as it's mended. That the warning about lost entries lasts until the history has a new line. A ledger that the first version wrote still gives the same reports, and can be corrected. One with an earlier version's corrections and voids reads as it did.
 - Which dates get the warning about the future. The compiler checks that no other code reads today's date.
 - Every unit of activity and of time, against its definition. That includes turning a half-life into the days of T above.
-- Reading the command line, which refuses a chain that names a nuclide twice and a split that mixes its two forms, and wording the lines and the reports.
+- Reading the command line, which refuses a repeated option, a new id with an invisible character, a chain that names a nuclide twice and a split that mixes its two forms, and wording the lines and the reports.
 - The built-in chains, though not against a data table. A test fails if any figure changes, and each parent's half-life agrees within 5% with its specific activity, which is also from memory.
 
 ## What's checked on each run

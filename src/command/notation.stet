@@ -1,4 +1,5 @@
 // How the officer writes activities, chains, ids, parts, reasons and line numbers.
+import unicode
 import ledger/entries { Id, Part, Parts, Portion, Reason }
 import ledger/history { LineNumber }
 import ledger/shares { Weight }
@@ -97,6 +98,19 @@ internal fn parse_id(text: Str) -> Id {
   Id.of(text) else fail invalid(text, "can't be an id, which has to be one word")
 }
 
+// A source that's already on the ledger may have an invisible character in its id, but a new one
+// can't, or it could look just like another.
+internal fn parse_new_id(text: Str) -> Id {
+  for char in text.chars {
+    if unicode.is_default_ignorable(char) {
+      code = Int(char).hex(4).upper_ascii()
+      fail invalid(text, "can't be a new id, since it has the invisible character U+{code}")
+    }
+  }
+
+  parse_id(text)
+}
+
 internal fn parse_parts(words: [Text]) -> Parts {
   parts = words.map(word => parse_part(word))
   if parts.size < 2 { fail Invalid { message: "a split needs at least two parts" } }
@@ -112,7 +126,7 @@ fn parse_part(text: Str) -> Part {
     text,
     "isn't ID=WEIGHT, with a whole weight from 1 to {Int.max_value()}, or ID=ACTIVITY or ID=rest",
   )
-  Part { id: parse_id(id), portion }
+  Part { id: parse_new_id(id), portion }
 }
 
 // It's meant as an activity if it has a unit, and then this fails with what's wrong with that.

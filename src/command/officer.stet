@@ -86,7 +86,8 @@ fn perform(folder: Path, command: Command) -> Text {
         reference: dates.reference,
       }
 
-      receipt = Receipt { id: notation.parse_id(id), date: dates.on, certificate }
+      source = if dates.correct is none { notation.parse_new_id(id) } else { notation.parse_id(id) }
+      receipt = Receipt { id: source, date: dates.on, certificate }
       record(folder, change_for(:receipt(receipt), dates.correct))
     }
     :split(id, words, dated) => {
