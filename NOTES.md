@@ -1,7 +1,7 @@
 # Notes
 
 ## Open questions about the spec
-- What if a split's activities come to exactly the source's, so that the `rest` would be empty? It's refused, as a weight of 0 or a receipt of 0 Bq is. To use a source up, make the last part the `rest`.
+None.
 
 ## Rules that must always hold
 The *entries in force* are those that weren't voided, as last corrected, in their original order. The rules about sources, here and below, apply to them alone.
@@ -26,7 +26,7 @@ The *entries in force* are those that weren't voided, as last corrected, in thei
 - A source holds nothing before the date of its receipt, even if it was certified earlier.
 - A source may arrive before its reference date. Its parent's activity is then worked backward, and its daughters grow in from its arrival.
 - A split has two parts or more, and uses the source up: from that date it reports zero, and its parts report their shares.
-- A split by activity is refused, with exit code 1, unless its activities come to less than the source has of its parent on that day. The message says how much that is.
+- A split by activity is refused, with exit code 1, unless its activities come to less than the source has of its parent on that day. The message says how much that is. So activities that come to exactly the source's are refused too. To use a source up, make the last part the `rest`.
 - That comparison takes each activity to the 15 digits that a line shows, and likewise the parent's activity in all that was received. So the unit doesn't matter, and 0.3Bq and 0.7Bq leave nothing of 1Bq.
 - When an earlier entry is corrected, a part that was given an activity keeps it, and the `rest` takes up the difference. If that would leave it nothing, the correction is refused.
 - Entries may be recorded out of date order, but a split or a disposal can't be dated before its source was held. A source that was split or disposed of takes no further entry, whatever the date.
@@ -46,4 +46,4 @@ The *entries in force* are those that weren't voided, as last corrected, in thei
 - Neither a correction nor a void creates a ledger.
 - An option that takes a value can't be repeated, even with the same value. A flag can.
 - `--as-of N` takes a whole number from 1 up. One that's beyond the history is refused, however large it is.
-- With 5,000 entries and 1,000 corrections, each command takes under a second.
+- With 5,000 entries and 1,000 corrections, each command takes under a second on the built-in chains. Longer chains have no such limit.
