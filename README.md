@@ -60,7 +60,7 @@ The first six rules count only the entries in force. What the proofs leave out c
 - **Corrections and voids.** One is accepted exactly when its source has such an entry in force, every entry in force is then still accepted, and a correction changes the entry's line. A correction takes that entry's place, a void removes it and leaves the source none of that kind, and no other entry changes. A refused one changes nothing in the history.
 - **A correction and the past.** Before both its old and its new date, the same sources are held as without it, with the same activities and sensitivities.
 - **Nothing is erased.** An accepted command adds one line to the end of the history, and changes no other. Looking back to line N gives exactly the lines, the entries in force and the ledger that there were then.
-- **Recording.** An entry, a correction or a void is written only if it was accepted, and confirmed only after the log has reported it synced. A command writes at most one record, and a report writes none. The program's own code never removes a file. It replaces one only to mend a cut, when there's no whole journal.end, the change was accepted, and it has first made two copies. That those are of the journal's two files is only tested.
+- **Recording.** An entry, a correction or a void is written only if it was accepted, and confirmed only after the log has reported it synced. A command writes at most one record, and a report writes none. The program's own code never removes a file. It saves over one only when there's no whole journal.end, the change was accepted, and it has first made two copies. That this mends a cut, and that the copies are of the journal's files and go into a new folder, is only tested.
 - **Replay.** A line that this version saves reads back as the same line. So a session's records, read in order, give exactly that session's history, and the history alone decides the ledger.
 
 The proofs rely on Stet's libraries, and say nothing of a run that stops on an internal error (a panic). These steps around the proved rules are only tested:
