@@ -154,7 +154,7 @@ test "visible letters that look alike make different ids" with scenarios {
 
 test "a mistyped folder isn't taken for an empty ledger" with scenarios {
   with_ledger(() => {
-    expect run_command("--ledger typo history")
+    expect run_command(each("--ledger typo history", "history --ledger typo"))
       == complaint(3, "there's no ledger in typo; the first receipt creates one")
     expect output_of("--ledger typo chains").contains("Sr-90=28.79y,Y-90=64.05h\n")
   })
@@ -348,6 +348,68 @@ test "no activity has no sensitivity, and a certified one doesn't depend on a ha
       P       total    800000         Y-1=1d      0.000000
 
       """
+  })
+}
+
+// Runs a scene on a ledger whose source G1 arrived three days before its reference date.
+fn with_early_generator(scene: fn()) {
+  scenarios.run(main, autostart: false, () => {
+    chain = "Mo-99=66h,Tc-99m=6h@87.6%"
+    expect output_of("receive G1 {chain} 2Ci --reference 2020-01-08 --on 2020-01-05")
+      == "2020-01-05 received G1: {chain}, 74000000000Bq on 2020-01-08\n"
+    scene()
+  })
+}
+
+test "before the reference date, a longer half-life means less activity" with scenarios {
+  with_early_generator(() => {
+    expect output_of("sensitivity G1 --on 2020-01-06 --unit Ci") == """
+      On 2020-01-06: G1 is held
+      source  nuclide  activity (Ci)  half-life  sensitivity (% per %)
+      G1      Mo-99    3.311013       Mo-99=66h  -0.504107
+      G1      Tc-99m   2.933924       Mo-99=66h  -0.582065
+      G1      Tc-99m   2.933924       Tc-99m=6h  -0.142460
+      G1      total    6.244937       Mo-99=66h  -0.540732
+      G1      total    6.244937       Tc-99m=6h  -0.066929
+
+      """
+  })
+}
+
+test "a source that arrived early has just its certified activity on the reference date"
+    with scenarios {
+  with_early_generator(() => {
+    has = "G1 has 74000000000Bq of its parent nuclide on 2020-01-08"
+    expect run_command("split G1 a=2Ci b=rest --on 2020-01-08")
+      == complaint(1, "{has}, and the parts have to come to less")
+  })
+}
+
+test "a source counts on the day of its disposal, and then has nothing and can't be split"
+    with scenarios {
+  with_early_generator(() => {
+    expect output_of("dispose G1 --on 2020-01-10") == "2020-01-10 disposed of G1\n"
+    expect output_of("activity --on 2020-01-10 --unit mCi") == """
+      On 2020-01-10: 1 source held
+      source       nuclide  activity (mCi)
+      G1           Mo-99    1208.089
+      G1           Tc-99m   1164.111
+      G1           total    2372.201
+      all sources  Mo-99    1208.089
+      all sources  Tc-99m   1164.111
+      all sources  total    2372.201
+
+      """
+    expect output_of("activity G1 --on 2020-01-11") == """
+      On 2020-01-11: G1 was disposed of on 2020-01-10
+      source  nuclide  activity (Bq)
+      G1      Mo-99    0
+      G1      Tc-99m   0
+      G1      total    0
+
+      """
+    expect run_command("split G1 a=1 b=1 --on 2020-01-09")
+      == complaint(1, "G1 was disposed of on 2020-01-10")
   })
 }
 
