@@ -1204,7 +1204,7 @@ test "a source that already has an invisible character in its id can still be us
 }
 
 // Likewise, the last version that couldn't recover such a ledger wrote this one. Its last command
-// was interrupted and repeated, so all of its lines are in a copy, in journal.1.
+// was interrupted and repeated, so all of its lines are in a rewrite, in journal.1.
 const interrupted_ledger = embed "golden_interrupted/"
 
 // Each has the place in journal.1 at which it ends.
@@ -1232,7 +1232,8 @@ fn restore_interrupted_ledger() -> List<u8> {
   bytes_of(log_paths[1])
 }
 
-test "an existing ledger's copy of its lines can be cut anywhere after its heading" with scenarios {
+test "an existing ledger's rewrite of its lines can be cut anywhere after its heading"
+    with scenarios {
   set_time_limit(120s)
   scenarios.run(main, autostart: false, () => {
     journal = restore_interrupted_ledger()
@@ -1252,7 +1253,7 @@ test "an existing ledger's copy of its lines can be cut anywhere after its headi
 
 // Runs a scene on that ledger with no note, and with journal.1, which it's given, cut in its last
 // line.
-fn with_cut_copy(scene: fn([u8])) {
+fn with_cut_rewrite(scene: fn([u8])) {
   scenarios.run(main, autostart: false, () => {
     damaged = copy restore_interrupted_ledger()[..430]
     write_file(log_paths[1], damaged)
@@ -1261,8 +1262,8 @@ fn with_cut_copy(scene: fn([u8])) {
   })
 }
 
-test "a cut copy is left alone until a change is accepted, and then kept" with scenarios {
-  with_cut_copy(damaged => {
+test "a cut rewrite is left alone until a change is accepted, and then kept" with scenarios {
+  with_cut_rewrite(damaged => {
     expect output_of("activity A --on 2023-01-01").contains("A was disposed of on 2022-01-01")
     expect run_command("dispose A --on 2023-01-01").exit_code == 1
     expect bytes_of(log_paths[1]) == damaged and read_file_bytes("ledger/cut-1/journal.1") is none
@@ -1284,7 +1285,7 @@ test "a cut copy is left alone until a change is accepted, and then kept" with s
 test "whatever fails in mending a cut, the lines, the warning and the damaged file are kept"
     with scenarios {
   set_time_limit(120s)
-  with_cut_copy(damaged => {
+  with_cut_rewrite(damaged => {
     whole = lines_before(damaged.size)
     result = simulate(() => run_command(receive_n))
     scenarios.power_loss()
@@ -1304,7 +1305,7 @@ test "whatever fails in mending a cut, the lines, the warning and the damaged fi
 test "mending a cut takes its turn with any other command" with scenarios {
   set_time_limit(120s)
   other = each("history", "dispose B --on 2023-01-01")
-  with_cut_copy(_ => check_concurrent(receive_n, other, reads: ["history"]))
+  with_cut_rewrite(_ => check_concurrent(receive_n, other, reads: ["history"]))
 }
 
 test "damage that has something whole after it isn't taken for a cut" with scenarios {
@@ -1334,7 +1335,8 @@ test "damage that has something whole after it isn't taken for a cut" with scena
   })
 }
 
-test "a cut journal can be used again, whatever failed while its lines were copied" with scenarios {
+test "a cut journal can be used again, whatever failed while its lines were rewritten"
+    with scenarios {
   set_time_limit(120s)
   with_ledger(() => {
     _ = output_of("receive LAST H-3 1Bq --reference 2020-01-01 --on 2020-01-01")

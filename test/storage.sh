@@ -57,7 +57,7 @@ diff before after
 "$PROGRAM" activity --on 2025-01-01 > out
 [ "$(awk '$2 == "Ra-226" && $1 == "R" sprintf("%.7g", $3 * 10)' out | wc -l)" -eq 50000 ]
 
-# A cut has the log copy its lines at the next change, and a cut in that copy can be got past too.
+# A cut has the log rewrite its lines at the next change, and a cut in those can be got past too.
 "$PROGRAM" history > before
 cut_last_line() {
   file=$(ls -S ledger/journal.[01] | head -n 1)

@@ -1,20 +1,17 @@
-// Keeps the history in a folder, in a write-ahead log. The log is the only copy, and the ledger is
-// rebuilt from it on each run. It's the audit trail too, so it's never replaced by a checkpoint.
+// Keeps the history in a folder, in a write-ahead log. Nothing else is stored, so the ledger is
+// rebuilt from the log on each run. It's the audit trail too, so no checkpoint ever replaces it.
 pub module
 
 import bytes
 import io
 import tasks
 import server/wal
-import ./copies { Cut }
+import ./log_format { Cut }
 import ./entries { Change, Line }
 import ./history { History, Inconsistent }
 import ./sources { Ledger }
 
 const log_name = "journal"
-
-// Once a log has been created, one of its two files is at least this long, even with no records.
-const least_log_bytes = 64
 
 // `append` is the only way to add to the log. Nothing here removes a file, and only `mend` replaces
 // one.
@@ -70,7 +67,7 @@ pub fn read(folder: Path) -> History {
   _lock = io.lock("{folder}/", shared: true)
   has_note = check_note(folder)
   sync_log(folder)
-  if not has_note and find_cut(folder) is some(cut) { return history_before(cut) }
+  if not has_note and read_cut_rewrite(folder) is some(cut) { return history_before(cut) }
 
   var run = Run {}
   wal.read(folder, log_name, saved => run.replay(saved))
@@ -107,7 +104,7 @@ pub fn record(folder: Path, change: Change) -> Line {
   // The log has a lock of its own, but that turns a second run away, and this makes it wait.
   _lock = io.lock("{folder}/")
   has_note = exists(folder) and check_note(folder)
-  if not has_note and find_cut(folder) is some(cut) {
+  if not has_note and read_cut_rewrite(folder) is some(cut) {
     var trial = history_before(cut)
     _ = trial.apply(change)
     mend(folder, cut)
@@ -168,7 +165,7 @@ fn append(edit history: History, change: Change, has_note: Bool) -> Line {
 }
 
 // Syncs the log as far as this record, and closes it. A BlockingLog would be simpler, but only this
-// writer notes the log's length as it closes, which is how a copy that was cut short gets noticed.
+// writer notes the log's length as it closes, which is how a log that was cut short gets noticed.
 fn close(number: Int) -> Bool {
   claim never uses files except [wal.wait_synced, wal.run_writer]
 
@@ -185,10 +182,11 @@ fn Run.replay(edit self, saved: [u8]) -> Bool {
   true
 }
 
-// The log gets past any other cut by itself.
-fn find_cut(folder: Path) -> Cut? {
+// The log gets past a cut in the records that it appended, but refuses one in those that it
+// rewrote. This reads what's left of such a rewrite, and returns none if there isn't one.
+fn read_cut_rewrite(folder: Path) -> Cut? {
   if not log_paths(folder).all(path => io.exists(path)) { return none }
-  copies.find_cut(log_paths(folder).map(path => io.read(path)))
+  log_format.find_cut(log_paths(folder).map(path => io.read(path)))
 }
 
 fn history_before(cut: Cut) -> History {
@@ -251,7 +249,7 @@ fn check_note(folder: Path) -> Bool {
   // The log would take such files for a creation that didn't finish, and start again. But the note
   // shows that it did finish.
   sizes = log_paths(folder).filter_map(path => io.stat(path)?.size)
-  if sizes.size < 2 or sizes.all(size => size < least_log_bytes) { fail Problem.emptied }
+  if sizes.size < 2 or log_format.is_emptied(sizes) { fail Problem.emptied }
 
   var found = 0
   wal.read(folder, log_name, _ => {
@@ -273,17 +271,6 @@ fn sync_note(folder: Path, entries: Int) -> Bool {
 
 // How many entries the log had when it was last closed, or none if its note isn't whole.
 fn noted_entries(folder: Path) -> Int? {
-  parse_note(io.read(note_path(folder)) catch io.Error { reason: :missing, .. } { return none })
+  note = io.read(note_path(folder)) catch io.Error { reason: :missing, .. } { return none }
+  log_format.parse_note(note)
 }
-
-// server/wal doesn't document its note. It's a line of numbers, of which the first is the CRC-32C
-// of the rest, and the third is one more than the count of records. The end of an earlier, longer
-// note may follow.
-fn parse_note(note: [u8]) -> Int? {
-  (line, some(_)) = note.trim_start().cut('\n') else return none
-  numbers = try copies.checked(line)
-  (try (try numbers.split(' ').get(1)).parse_digits(10)) - 1
-}
-
-expect parse_note("\n93533912 482 5 1 15\n5\n") == 4
-expect parse_note("\n93533912 482 4 1 15\n") is none

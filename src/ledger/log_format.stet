@@ -1,13 +1,16 @@
-// After a crash, and now and then without one, server/wal copies its records into its other file.
-// It refuses a copy that has lost its end, and has no way to read what's left, so this does that.
+// What this program knows of server/wal's files, which the log doesn't document.
 //
-// The log doesn't document its files. Each line has a newline before and after it, and begins with
-// the CRC-32C of the rest. That rest is:
-// - "#GENERATION SIZE" in a copy's heading, which is padded with newlines in front.
-// - "0 RECORD" for each record that was copied.
-// - "COUNT " in the line that ends the copy. SIZE is the file's size up to there.
+// The log has two files, and a note of its length. It appends its records to one of the files, but
+// after a crash, and now and then without one, it rewrites them all into the other.
+//
+// Each line has a newline before and after it, and begins with the CRC-32C of the rest. That is:
+// - "#GENERATION SIZE" in a rewrite's heading, which is padded with newlines in front.
+// - "0 RECORD" for each record that was rewritten.
+// - "COUNT " in the line that ends the rewrite. SIZE is the file's size up to there.
+// - Some numbers in the note, of which the second is one more than the count of records.
 import crc
 
+// Even a new log has this much in one of its files, where a rewrite's heading will go.
 const heading_bytes = 64
 
 // In a record, a newline or this byte is written as this byte, and then itself with one bit
@@ -21,8 +24,22 @@ internal data Cut {
   mended: List<u8>,         // A sound file that has just those records.
 }
 
-// Returns none unless the newest file is a copy that has lost its end. Damage that has a whole line
-// after it isn't a cut.
+// Whether files of these sizes are too short for a log that was ever created.
+internal fn is_emptied(sizes: [Int]) -> Bool { sizes.all(size => size < heading_bytes) }
+
+// Returns the count of records, or none if the note isn't whole. The end of an earlier, longer note
+// may follow its line.
+internal fn parse_note(note: [u8]) -> Int? {
+  (line, some(_)) = note.trim_start().cut('\n') else return none
+  numbers = try checked(line)
+  (try (try numbers.split(' ').get(1)).parse_digits(10)) - 1
+}
+
+expect parse_note("\n93533912 482 5 1 15\n5\n") == 4
+expect parse_note("\n93533912 482 4 1 15\n") is none
+
+// Returns none unless the newest file is a rewrite that has lost its end. Damage that has a whole
+// line after it isn't a cut.
 internal fn find_cut(files: [List<u8>]) -> Cut? {
   file = try files.find_max_by(contents => generation_of(contents) else 0)
   generation = try generation_of(files[file])
@@ -46,7 +63,7 @@ internal fn find_cut(files: [List<u8>]) -> Cut? {
 }
 
 // Returns what follows a line's checksum, or none if that's wrong.
-internal fn checked(line: [u8]) -> [u8]? {
+fn checked(line: [u8]) -> [u8]? {
   (checksum, some(rest)) = line.cut(' ') else return none
   if checksum.parse_digits(10) != Int(crc.crc32c(0, rest)) { return none }
   rest
@@ -54,7 +71,7 @@ internal fn checked(line: [u8]) -> [u8]? {
 
 fn framed(text: Str) -> Text { "\n{crc.crc32c(0, text)} {text}\n" }
 
-// Returns none for a file that isn't a copy.
+// Returns none for a file that isn't a rewrite.
 fn generation_of(contents: [u8]) -> Int? {
   heading = try checked((try contents.slice(0, heading_bytes)).trim())
   (try heading.strip_prefix("#")).cut(' ').0.parse_digits(10)
@@ -62,7 +79,7 @@ fn generation_of(contents: [u8]) -> Int? {
 
 fn record_in(line: [u8]) -> [u8]? {
   record = try (try checked(line)).strip_prefix("0 ")
-  if record.is_empty() { return none }  // This line ends a copy of no records.
+  if record.is_empty() { return none }  // This line ends a rewrite of no records.
   record
 }
 
