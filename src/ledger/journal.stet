@@ -9,7 +9,6 @@ import server/wal
 import ./log_format { Cut }
 import ./entries { Change, Line }
 import ./history { History, Inconsistent }
-import ./sources { Ledger }
 
 const log_name = "journal"
 
@@ -23,7 +22,10 @@ claim never uses files except [
   io.lock,
   io.sync,
   wal.open_existing,
+  wal.last_seq,
+  wal.wait_synced,
   append,
+  close,
   mend,
 ]
 
@@ -78,90 +80,97 @@ pub fn read(folder: Path) -> History {
 // creates the ledger.
 pub fn record(folder: Path, change: Change) -> Line {
   claim if succeeds {
-    any append(_, given, _) returned line { identical(given, change) and identical(result, line) }
+    any append(_, given) returned added { identical(given, change) and identical(result, added.0) }
   }
 
-  claim append.calls.size <= 1
-  claim before wal.open_existing(_, _, _) { io.lock returned _ }
-  claim before wal.run_writer(_, _) { wal.Writer.disable_checkpoints called }
-
-  // The writer saves a note as it ends. Where there was none, only a new line may end the warning.
-  claim before wal.run_writer(_, _) { noted_entries returned some(_) or wal.write returned _ }
-
-  // A cut is only made final without a note, and for a change that's accepted.
-  claim before mend(_, _) {
-    not (noted_entries returned some(_)) and History.apply(_, change) returned _
-  }
-
-  if not exists(folder) {
-    // A refused entry mustn't leave an empty ledger behind, to be mistaken for the real one.
-    :enter(:receipt(receipt)) = change else fail Problem.no_ledger
-    var trial = Ledger()
-    trial.apply(:receipt(receipt))
-    io.make_folders(folder)
-  }
-
-  // The log has a lock of its own, but that turns a second run away, and this makes it wait.
-  _lock = io.lock("{folder}/")
-  has_note = exists(folder) and check_note(folder)
-  if not has_note and read_cut_rewrite(folder) is some(cut) {
-    var trial = history_before(cut)
-    _ = trial.apply(change)
-    mend(folder, cut)
-  }
-
-  var run = Run {}
-  var log = wal.open_existing(folder, log_name, saved => run.replay(saved))
-  log.disable_checkpoints()
-  var history = History.of(run.lines)
-
-  line = with wal.Wal = edit log { append(edit history, change, has_note) }
-
-  // The line is safe by now, so this can't be an error.
-  is_noted = sync_note(folder, history.lines.size) catch _ { false }
-  if not is_noted {
-    Log.line(
-      "warning: {note_path(folder)} wasn't saved, so a loss of this entry might not be noticed"
-    )
-  }
-
-  line
-}
-
-fn append(edit history: History, change: Change, has_note: Bool) -> Line {
-  claim before History.apply(_, _) {
-    any wal.last_seq() returned latest { wal.wait_synced(latest) returned true }
-  }
-
-  // Only a change that the history accepted is written, and it's synced before this succeeds.
-  claim before wal.write(_) { History.apply(_, change) returned _ }
   claim if succeeds {
     any wal.write(saved) returned number {
       saved == bytes.encode(result) and wal.wait_synced(number) returned true
     }
   }
 
-  claim never uses files except [wal.write, wal.wait_synced, wal.last_seq, close]
+  claim append.calls.size <= 1
+  claim before wal.open_existing(_, _, _) { io.lock returned _ }
+  claim never uses files except [files.read, io.make_folders, io.lock, io.sync, commit]
+
+  if not exists(folder) { create(folder, change) }
+
+  // The log has a lock of its own, but that turns a second run away, and this makes it wait.
+  _lock = io.lock("{folder}/")
+  (line, line_count) = commit(folder, change)
+  secure_note(folder, line_count)
+  line
+}
+
+// A refused entry mustn't leave an empty ledger behind, to be mistaken for the real one.
+fn create(folder: Path, change: Change) {
+  if change is not :enter(:receipt(_)) { fail Problem.no_ledger }
+  check_accepted(History.of([]), change)
+  io.make_folders(folder)
+}
+
+// Fails if this history would refuse the change, so that files are only made or mended for one
+// that's accepted.
+fn check_accepted(take history: History, change: Change) { _ = history.apply(change) }
+
+// Returns the change's line, and how many lines the log then has.
+//
+// This alone decides when the warning about lost entries ends. It's given while there's no whole
+// note, and closing the log writes one. So without a note, the log is only closed after a new line.
+fn commit(folder: Path, change: Change) -> (Line, Size) {
+  claim before wal.run_writer(_, _) { noted_entries returned some(_) or wal.write returned _ }
+  claim before wal.run_writer(_, _) { wal.Writer.disable_checkpoints called }
+  claim before append(_, _) {
+    any wal.last_seq() returned latest { wal.wait_synced(latest) returned true }
+  }
+
+  // A cut is only made final without a note, and for a change that's accepted.
+  claim before mend(_, _) {
+    not (noted_entries returned some(_)) and History.apply(_, change) returned _
+  }
+
+  has_note = exists(folder) and check_note(folder)
+  if not has_note and read_cut_rewrite(folder) is some(cut) {
+    check_accepted(history_before(cut), change)
+    mend(folder, cut)
+  }
+
+  var (log, history) = open(folder)
+  with wal.Wal = edit log {
+    // A refusal has to rest on entries that will last, and a run that was killed may have left one
+    // that isn't synced.
+    if not wal.wait_synced(wal.last_seq()) { fail Problem.unconfirmed }
+
+    (line, number) = append(edit history, change) catch e {
+      // A whole note may be behind the log, after a power cut.
+      if has_note { _ = close(wal.last_seq()) }
+      fail e
+    }
+
+    if not close(number) { fail Problem.unconfirmed }
+    (line, history.lines.size)
+  }
+}
+
+fn open(folder: Path) -> (wal.Writer, History) {
+  var run = Run {}
+  var log = wal.open_existing(folder, log_name, saved => run.replay(saved))
+  log.disable_checkpoints()
+  (log, History.of(run.lines))
+}
+
+// Returns the change's line and the number of its record, which isn't synced yet.
+fn append(edit history: History, change: Change) -> (Line, Int) {
+  // Only a change that the history accepted is written.
+  claim before wal.write(_) { History.apply(_, change) returned _ }
+  claim never uses files except [wal.write]
 
   // That's the only record, so the next run's replay will give this run's history.
   claim wal.write.calls.size <= 1
-  claim if succeeds { identical(history.lines, old history.lines + [result]) }
+  claim if succeeds { identical(history.lines, old history.lines + [result.0]) }
 
-  // A refusal has to rest on entries that will last, and a run that was killed may have left one
-  // that isn't synced.
-  if not wal.wait_synced(wal.last_seq()) { fail Problem.unconfirmed }
-
-  (line, number) = {
-    accepted = history.apply(change)
-    (accepted, wal.write(bytes.encode(accepted)))
-  } catch e {
-    // A whole note may be behind the log, after a power cut.
-    if has_note { _ = close(wal.last_seq()) }
-    fail e
-  }
-
-  if not close(number) { fail Problem.unconfirmed }
-  line
+  line = history.apply(change)
+  (line, wal.write(bytes.encode(line)))
 }
 
 // Syncs the log as far as this record, and closes it. A BlockingLog would be simpler, but only this
@@ -261,12 +270,22 @@ fn check_note(folder: Path) -> Bool {
   true
 }
 
-// The log doesn't sync its note, or say if it failed to write it. Returns whether the note on disk
-// counts this many entries.
-fn sync_note(folder: Path, entries: Int) -> Bool {
-  io.sync(note_path(folder))
-  io.sync(folder)
-  noted_entries(folder) == entries
+// The log doesn't sync its note, or say if it failed to write it. The new line is safe by now, so
+// that can't be an error.
+fn secure_note(folder: Path, line_count: Int) {
+  is_noted = {
+    io.sync(note_path(folder))
+    io.sync(folder)
+    noted_entries(folder) == line_count
+  } catch _ {
+    false
+  }
+
+  if not is_noted {
+    Log.line(
+      "warning: {note_path(folder)} wasn't saved, so a loss of this entry might not be noticed"
+    )
+  }
 }
 
 // How many entries the log had when it was last closed, or none if its note isn't whole.
