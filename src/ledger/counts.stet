@@ -2,7 +2,7 @@
 pub module
 
 import big { Integer }
-import printf
+import ./rounding
 
 // A count is of 1e-54 Bq, which is the 15th digit of the smallest activity that can be stated.
 const places = 54
@@ -18,10 +18,9 @@ pub fn of(becquerels: F64) -> Integer {
   of_finite(becquerels) else panic("an activity is finite")
 }
 
-// This keeps the 15 digits that an entry's line shows. The rest of a float's are only the rounding
-// of its conversion, by which 4.1MBq would be less than 4100000Bq.
+// This counts the figure that an entry's line shows.
 fn of_finite(becquerels: F64) -> Integer? {
-  shown = try printf.format_double(becquerels, 'g', 15).to_float()
+  shown = try rounding.figure(becquerels).to_float()
   (digits, exponent) = try shown.decimal_digits()
   if exponent < -places { return Integer.from_int(0) }  // It's too little to state.
   ten_to(exponent + places).mul_int(digits)

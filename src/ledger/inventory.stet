@@ -1,10 +1,10 @@
 // What a source, or a set of them, holds on a date.
 pub module
 
-import printf
 import time { Date }
 import physics/chains { Name, Nuclide }
 import ./entries { Entry, Id, Receipt }
+import ./rounding
 import ./sources { Ledger, Source }
 
 // Sensitivities take several times as long as activities, so they're only computed on request.
@@ -16,11 +16,10 @@ pub data Slope { nuclide: Nuclide, becquerels: F64 }
 // Receipts can give one nuclide different half-lives, and each of those has its own slope.
 pub data HalfLifeKey { name: Name, seconds: Text }
 
-// A half-life is a decimal number of seconds in any unit, and fifteen digits give that back without
-// the rounding of its conversion. So 1h and 60min have the same key.
+// A half-life is a decimal number of seconds in any unit, so 1h and 60min have the same key.
 fn key_of(nuclide: Nuclide) -> HalfLifeKey {
   seconds = nuclide.half_life.count * nuclide.half_life.unit.in_seconds
-  HalfLifeKey { name: nuclide.name, seconds: printf.format_double(seconds, 'g', 15) }
+  HalfLifeKey { name: nuclide.name, seconds: rounding.figure(seconds) }
 }
 
 // An activity, with a slope for each half-life that it depends on.

@@ -1,9 +1,9 @@
 // An entry's line. The ledger needs it too, since a correction has to change it.
 pub module
 
-import printf
 import physics/chains { Chain, HalfLife, Nuclide }
 import ./entries { Entry, Portion }
+import ./rounding
 
 pub fn entry_line(entry: Entry) -> Text {
   match entry {
@@ -45,5 +45,4 @@ pub fn nuclide_text(nuclide: Nuclide) -> Text {
   "{nuclide.name}={half_life_text(nuclide.half_life)}"
 }
 
-// Fifteen digits give back the figure that was stated, without the rounding of its conversion.
-pub fn certified_text(becquerels: F64) -> Text { "{printf.format_double(becquerels, 'g', 15)}Bq" }
+pub fn certified_text(becquerels: F64) -> Text { "{rounding.figure(becquerels)}Bq" }
