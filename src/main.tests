@@ -1565,7 +1565,7 @@ fn ModelEntry.kind(self) -> Str {
 }
 
 fn ModelEntry.line(self) -> Text {
-  rest = match @details {
+  event = match @details {
     :receipt(kilobecquerels, reference) =>
       "received {@id}: X-1=2d,Y-1=1d@50%, {kilobecquerels}000Bq on {date(reference)}"
     :split(form, left, left_weight, right, right_weight) =>
@@ -1573,7 +1573,7 @@ fn ModelEntry.line(self) -> Text {
     :disposal => "disposed of {@id}"
   }
 
-  "{date(@on)} {rest}\n"
+  "{date(@on)} {event}\n"
 }
 
 // `in_force` has each entry with the number of the line that last set it.

@@ -1,9 +1,9 @@
-import ledger/wording { certified_text, chain_text }
+import ledger/wording { becquerels_text, chain_text }
 
 test "activities" {
   expect parse_activity(each("37MBq", "37 MBq", "1mCi", "3.7e7Bq", "1000uCi", "0.037GBq")) == 37e6
-  expect certified_text(parse_activity("1.1uCi")) == "40700Bq"
-  expect certified_text(parse_activity("1.23456789012345Bq")) == "1.23456789012345Bq"
+  expect becquerels_text(parse_activity("1.1uCi")) == "40700Bq"
+  expect becquerels_text(parse_activity("1.23456789012345Bq")) == "1.23456789012345Bq"
 }
 
 // The figures come from the SI prefixes, and from the curie's definition as 3.7e10 Bq.

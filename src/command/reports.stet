@@ -53,7 +53,7 @@ internal fn refusal_text(refusal: Refusal) -> Text {
     :too_long_before_reference(id) =>
       "{id} would have been impossibly active on arrival, so long before its reference date"
     :nothing_left(id, on, becquerels) => {
-      activity = wording.certified_text(becquerels)
+      activity = wording.becquerels_text(becquerels)
       "{id} has {activity} of its parent nuclide on {on}, and the parts have to come to less"
     }
   }

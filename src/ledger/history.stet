@@ -147,7 +147,7 @@ pub fn History.of(take lines: List<Line>) -> History {
   for i, line in lines {
     invariant identical(left_in_force(lines[..i]), some(in_force))
 
-    proof no_line_mends_another(lines, i + 1)
+    proof no_later_line_restores_consistency(lines, i + 1)
     standing = Standing { number: i + 1, entry: line.entry() }
     match line {
       :receipt(_) | :split(_) | :disposal(_) => in_force.push(standing)
@@ -274,7 +274,7 @@ fn rebuild(in_force: [Standing]) -> Ledger {
   for i, standing in in_force {
     invariant identical(session(in_force[..i]), some(ledger))
 
-    proof no_entry_mends_another(in_force, i + 1)
+    proof no_later_entry_undoes_a_refusal(in_force, i + 1)
     ledger.apply(standing.entry) catch refusal { fail Objection.conflict(standing.entry, refusal) }
   }
 

@@ -19,16 +19,19 @@ fn expect_same(actual: Reading, expected: Reading) {
   }
 }
 
-data Cut { source: u8, days_later: u8, weights: [Weight; 3] }
+data SplitByWeight { source: u8, days_later: u8, weights: [Weight; 3] }
 
-test "splits change no nuclide's total, or its slopes, on any date" (cuts: List<Cut>, on: u16) {
+test "splits change no nuclide's total, or its slopes, on any date" (
+  steps: List<SplitByWeight>,
+  on: u16,
+) {
   unsplit = ledger_of([receipt("A", 3, "Pb-210")])
   var ledger = copy unsplit
-  for number, cut in cuts {
+  for number, step in steps {
     held = ledger.sources.keys().filter(id => ledger.sources[id].fate is :held)
-    id = held[Int(cut.source) % held.size]
-    date = time.days_between(day(0), ledger.sources[id].since) + cut.days_later
-    ledger.apply(split(id, date, List.filled_by(3, i => ("{number}.{i}", cut.weights[i]))))
+    id = held[Int(step.source) % held.size]
+    date = time.days_between(day(0), ledger.sources[id].since) + step.days_later
+    ledger.apply(split(id, date, List.filled_by(3, i => ("{number}.{i}", step.weights[i]))))
   }
 
   (actual, expected) = (whole_inventory(ledger, on), whole_inventory(unsplit, on))

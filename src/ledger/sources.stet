@@ -112,8 +112,8 @@ spec fn was_disposed_of(before: Ledger, after: Ledger, disposal: Disposal) -> Bo
 spec fn was_split(before: Ledger, after: Ledger, split: Split) -> Bool {
   whole = before.sources.get(split.id) else return false
   parent = whole.receipt.certificate.plain_decay(split.date)
-  after.sources.get(split.id) is some(rest)
-    and identical(rest, Source { ..whole, fate: :split(split.date) })
+  after.sources.get(split.id) is some(used_up)
+    and identical(used_up, Source { ..whole, fate: :split(split.date) })
     and after.sources.size == before.sources.size + split.parts.size
     and leaves_others_alone(before, after, split.id)
     and portions.divide(whole.share, parent, split.parts) is some(part_shares)
@@ -136,9 +136,9 @@ spec fn adds_only_parts(before: Ledger, after: Ledger, split: Split) -> Bool {
 pub proof fn split_leaves_no_gap_or_overlap(whole: Source, part: Source, on: Date, date: Date) {
   require whole.fate is :held, whole.since <= on, part.fate is :held, part.since == on
 
-  rest = Source { ..whole, fate: :split(on) }
-  claim whole.is_held_on(date) == (rest.is_held_on(date) or part.is_held_on(date))
-  claim not (rest.is_held_on(date) and part.is_held_on(date))
+  used_up = Source { ..whole, fate: :split(on) }
+  claim whole.is_held_on(date) == (used_up.is_held_on(date) or part.is_held_on(date))
+  claim not (used_up.is_held_on(date) and part.is_held_on(date))
 }
 
 // On this date, both ledgers hold the same sources, and each has the same share of the same

@@ -10,7 +10,7 @@ pub fn entry_line(entry: Entry) -> Text {
     :receipt(receipt) => {
       certificate = receipt.certificate
       chain = chain_text(certificate.chain)
-      activity = certified_text(certificate.becquerels)
+      activity = becquerels_text(certificate.becquerels)
       "{receipt.date} received {receipt.id}: {chain}, {activity} on {certificate.reference}"
     }
     :split(split) => {
@@ -24,7 +24,7 @@ pub fn entry_line(entry: Entry) -> Text {
 fn portion_text(portion: Portion) -> Text {
   match portion {
     :weight(weight) => "{weight}"
-    :activity(becquerels) => certified_text(becquerels)
+    :activity(becquerels) => becquerels_text(becquerels)
     :rest => "rest"
   }
 }
@@ -45,4 +45,4 @@ pub fn nuclide_text(nuclide: Nuclide) -> Text {
   "{nuclide.name}={half_life_text(nuclide.half_life)}"
 }
 
-pub fn certified_text(becquerels: F64) -> Text { "{rounding.figure(becquerels)}Bq" }
+pub fn becquerels_text(becquerels: F64) -> Text { "{rounding.figure(becquerels)}Bq" }

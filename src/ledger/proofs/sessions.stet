@@ -1,20 +1,24 @@
 // Lemmas about a history, by induction on its lines or its entries in force.
 part of history
 
-proof fn no_line_mends_another(lines: [Line], count: Int) {
+proof fn no_later_line_restores_consistency(lines: [Line], count: Int) {
   require 0 <= count <= lines.size
 
   claim if left_in_force(lines[..count]) is none { left_in_force(lines) is none }
 
-  if count < lines.size { no_line_mends_another(lines[..lines.size - 1], count) }
+  if count < lines.size {
+    no_later_line_restores_consistency(lines[..lines.size - 1], count)
+  }
 }
 
-proof fn no_entry_mends_another(in_force: [Standing], count: Int) {
+proof fn no_later_entry_undoes_a_refusal(in_force: [Standing], count: Int) {
   require 0 <= count <= in_force.size
 
   claim if session(in_force[..count]) is none { session(in_force) is none }
 
-  if count < in_force.size { no_entry_mends_another(in_force[..in_force.size - 1], count) }
+  if count < in_force.size {
+    no_later_entry_undoes_a_refusal(in_force[..in_force.size - 1], count)
+  }
 }
 
 // Two sessions that differ in one entry agree before both of that entry's dates.
