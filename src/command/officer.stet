@@ -13,7 +13,8 @@ import ledger/journal
 import ledger/sources { Refusal }
 import physics/decay { Certificate }
 import ./arguments { Arguments, Command, Query }
-import ./measurements
+import ./complaints
+import ./listings
 import ./notation { Invalid }
 import ./reports
 
@@ -38,21 +39,13 @@ pub fn run() -> u8 {
   output = perform(folder, arguments.command) catch e {
     return match e {
       Invalid(invalid) => complain(:bad_arguments, invalid.message)
-      Refusal(refusal) => complain(:refused, reports.refusal_text(refusal))
-      Objection(objection) => complain(:refused, reports.objection_text(objection))
-      Inconsistent(_) =>
-        complain(:storage, "the journal in {folder} breaks the ledger's rules; restore a backup")
-      journal.Problem(:no_ledger) =>
-        complain(:storage, "there's no ledger in {folder}; the first receipt creates one")
-      journal.Problem(:emptied) =>
-        complain(:storage, "the journal in {folder} is missing or emptied; restore a backup")
-      journal.Problem(:cut_short) =>
-        complain(:storage, "the journal in {folder} is cut short; restore a whole backup")
-      journal.Problem(:unconfirmed) =>
-        complain(:storage, "the disk didn't confirm the entry; repeat the command to be sure of it")
+      Refusal(refusal) => complain(:refused, complaints.refusal_text(refusal))
+      Objection(objection) => complain(:refused, complaints.objection_text(objection))
+      Inconsistent(_) => complain(:storage, complaints.inconsistency_text(folder))
+      journal.Problem(problem) => complain(:storage, complaints.problem_text(problem, folder))
       error.Error(failure) => complain(:storage, failure.operator_message())
       io.Error(failure) => complain(:storage, "{failure}")
-      system.FsError(failure) => complain(:storage, "the entry wasn't recorded: {failure}")
+      system.FsError(failure) => complain(:storage, complaints.failed_write_text(failure))
     }
   }
 
@@ -105,8 +98,8 @@ fn perform(folder: Path, command: Command) -> Text {
     )
     :activity(id, query) => report(folder, id, query, :activities)
     :sensitivity(id, query) => report(folder, id, query, :sensitivities)
-    :history(listing) => reports.history_lines(read_as_of(folder, listing.as_of), listing)
-    :chains => reports.catalog_lines()
+    :history(listing) => listings.history_lines(read_as_of(folder, listing.as_of), listing)
+    :chains => listings.catalog_lines()
   }
 }
 
@@ -121,7 +114,7 @@ fn record(folder: Path, change: Change) -> Text {
 
   line = journal.record(folder, change)
   if line is not :voided(_, _) { warn_of_future_dates(line.entry()) }
-  reports.line_text(line)
+  listings.line_text(line)
 }
 
 fn warn_of_future_dates(entry: Entry) {
@@ -139,12 +132,12 @@ fn warn_of_future_dates(entry: Entry) {
 }
 
 fn report(folder: Path, id: Text?, query: Query, detail: Detail) -> Text {
-  request = measurements.Request { date: query.on, unit: notation.parse_unit(query.unit), detail }
+  request = reports.Request { date: query.on, unit: notation.parse_unit(query.unit), detail }
   ledger = read_as_of(folder, query.as_of).ledger
-  word = id else return measurements.inventory_report(ledger, request)
+  word = id else return reports.inventory_report(ledger, request)
   source_id = notation.parse_id(word)
   source = ledger.sources.get(source_id) else fail Refusal.unknown(source_id)
-  measurements.source_report(source_id, source, request)
+  reports.source_report(source_id, source, request)
 }
 
 fn read_as_of(folder: Path, as_of: Text?) -> History {
