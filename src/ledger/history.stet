@@ -230,17 +230,20 @@ fn History.correct(edit self, reason: Reason, entry: Entry) -> Line {
 
   var in_force = copy @in_force
   in_force[at] = Standing { number: @lines.size + 1, entry }
-  @ledger = rebuild(in_force)
-  @in_force = in_force
-  line = Line.corrected(reason, entry)
-  @lines.push(line)
-  line
+  @amend(:corrected(reason, entry), in_force)
 }
 
 fn History.void(edit self, reason: Reason, kind: Kind, id: Id) -> Line {
   at = place_of(@in_force, kind, id) else fail Objection.no_entry(kind, id)
   var in_force = copy @in_force
-  line = Line.voided(reason, in_force.remove(at).entry)
+  withdrawn = in_force.remove(at).entry
+  @amend(:voided(reason, withdrawn), in_force)
+}
+
+// Adds a line that leaves these entries in force, unless one of them would be refused.
+fn History.amend(edit self, take line: Line, take in_force: List<Standing>) -> Line {
+  proved require identical(followed(@in_force, @lines.size + 1, line), some(in_force))
+
   @ledger = rebuild(in_force)
   @in_force = in_force
   @lines.push(line)
