@@ -19,7 +19,22 @@ fn expect_same(actual: Reading, expected: Reading) {
   }
 }
 
-data SplitByWeight { source: u8, days_later: u8, weights: [Weight; 3] }
+fn expect_same_inventory(ledger: Ledger, unsplit: Ledger, on: Int) {
+  (actual, expected) = (whole_inventory(ledger, on), whole_inventory(unsplit, on))
+  expect_same(actual.total, expected.total)
+  for name, reading in expected.by_nuclide { expect_same(actual.by_nuclide[name], reading) }
+}
+
+// Chooses one of the sources that can still be split, and a day on which it's held.
+data Pick { source: u8, days_later: u8 }
+
+fn Pick.source_and_day(self, ledger: Ledger) -> (Id, Int) {
+  held = ledger.sources.keys().filter(id => ledger.sources[id].fate is :held)
+  id = held[Int(@source) % held.size]
+  (id, time.days_between(day(0), ledger.sources[id].since) + @days_later)
+}
+
+data SplitByWeight { pick: Pick, weights: [Weight; 3] }
 
 test "splits change no nuclide's total, or its slopes, on any date" (
   steps: List<SplitByWeight>,
@@ -28,15 +43,11 @@ test "splits change no nuclide's total, or its slopes, on any date" (
   unsplit = ledger_of([receipt("A", 3, "Pb-210")])
   var ledger = copy unsplit
   for number, step in steps {
-    held = ledger.sources.keys().filter(id => ledger.sources[id].fate is :held)
-    id = held[Int(step.source) % held.size]
-    date = time.days_between(day(0), ledger.sources[id].since) + step.days_later
+    (id, date) = step.pick.source_and_day(ledger)
     ledger.apply(split(id, date, List.filled_by(3, i => ("{number}.{i}", step.weights[i]))))
   }
 
-  (actual, expected) = (whole_inventory(ledger, on), whole_inventory(unsplit, on))
-  expect_same(actual.total, expected.total)
-  for name, reading in expected.by_nuclide { expect_same(actual.by_nuclide[name], reading) }
+  expect_same_inventory(ledger, unsplit, on)
 }
 
 test "a part takes its share of the daughters that have already grown in" {
@@ -53,7 +64,7 @@ fn parent_of(source: Source, number: Int) -> F64 {
 }
 
 // It splits one of the held sources by weights, or else draws that many 65,537ths of its activity.
-data Draw { source: u8, days_later: u8, weights: [Weight; 2]?, amount: u16, is_rest_first: Bool }
+data Draw { pick: Pick, weights: [Weight; 2]?, amount: u16, is_rest_first: Bool }
 
 test "a part has its stated activity on its day, and no total or slope changes on any date" (
   draws: List<Draw>,
@@ -62,9 +73,7 @@ test "a part has its stated activity on its day, and no total or slope changes o
   unsplit = ledger_of([receipt("A", 3, "Pb-210")])
   var ledger = copy unsplit
   for number, draw in draws {
-    held = ledger.sources.keys().filter(id => ledger.sources[id].fate is :held)
-    id = held[Int(draw.source) % held.size]
-    date = time.days_between(day(0), ledger.sources[id].since) + draw.days_later
+    (id, date) = draw.pick.source_and_day(ledger)
     (part, rest): (Id, Id) = ("{number}.part", "{number}.rest")
     if draw.weights is some(weights) {
       ledger.apply(split(id, date, [(part, weights[0]), (rest, weights[1])]))
@@ -81,9 +90,7 @@ test "a part has its stated activity on its day, and no total or slope changes o
     expect (parent_of(ledger.sources[rest], date) - (had - stated)).abs() <= 2e-14 * had
   }
 
-  (actual, expected) = (whole_inventory(ledger, on), whole_inventory(unsplit, on))
-  expect_same(actual.total, expected.total)
-  for name, reading in expected.by_nuclide { expect_same(actual.by_nuclide[name], reading) }
+  expect_same_inventory(ledger, unsplit, on)
 }
 
 test "a disposal changes nothing up to its date, and leaves zero after it" {
@@ -105,17 +112,16 @@ test "a nuclide that's in two chains has one total, and one slope for its half-l
     == ["Pb-210", "Bi-210", "Po-210"]
 }
 
-test "two half-lives for one nuclide have a slope each" {
-  var revised = receipt("B", 0, "H-3")
-  if edit revised is :receipt(details) { details.certificate.chain.parent.half_life.count = 12.3 }
-  total = whole_inventory(ledger_of([receipt("A", 0, "H-3"), revised]), 100).total
-  expect total.slopes.values().map(slope => slope.nuclide.half_life.count) == [12.32, 12.3]
-}
-
 fn tritium(id: Id, half_life: HalfLife) -> Entry {
   var entry = receipt(id, 0, "H-3")
   if edit entry is :receipt(details) { details.certificate.chain.parent.half_life = half_life }
   entry
+}
+
+test "two half-lives for one nuclide have a slope each" {
+  revised = tritium("B", HalfLife { count: 12.3, unit: :years })
+  total = whole_inventory(ledger_of([receipt("A", 0, "H-3"), revised]), 100).total
+  expect total.slopes.values().map(slope => slope.nuclide.half_life.count) == [12.32, 12.3]
 }
 
 test "half-lives are told apart by their length, and not by how they're written" {
