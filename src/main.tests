@@ -9,9 +9,15 @@ import server/scenarios {
 const receive_a = "receive A Sr-90 37MBq --reference 2020-01-01 --on 2020-02-01"
 const a_line = "2020-02-01 received A: Sr-90=28.79y,Y-90=64.05h, 37000000Bq on 2020-01-01\n"
 
+const log_paths: List<Text> = ["ledger/journal.0", "ledger/journal.1"]
+const note_path = "ledger/journal.end"
+
+// Runs a scene on a machine that has the program, and no ledger yet.
+fn with_new_machine(scene: fn()) { scenarios.run(main, autostart: false, scene: scene) }
+
 // Runs a scene on a machine whose ledger has the source A.
 fn with_ledger(scene: fn()) {
-  scenarios.run(main, autostart: false, () => {
+  with_new_machine(() => {
     expect output_of(receive_a) == a_line
     scene()
   })
@@ -162,7 +168,7 @@ test "a mistyped folder isn't taken for an empty ledger" with scenarios {
 
 // This doesn't show that the figures are right, only that nobody changes one by accident.
 test "the built-in chains" with scenarios {
-  scenarios.run(main, autostart: false, () => {
+  with_new_machine(() => {
     expect output_of("chains") == """
       H-3=12.32y
       C-14=5700y
@@ -203,7 +209,7 @@ test "an entry stands if its confirmation can't be printed" with scenarios {
 // P's half-lives are 2 days and 1 day, so after 2 days it has 800 × 1/2 of its parent, and
 // 800 × 50% × 2 × (1/2 - 1/4) of its daughter.
 fn with_round_numbers(scene: fn()) {
-  scenarios.run(main, autostart: false, () => {
+  with_new_machine(() => {
     _ = output_of("receive P X-1=2d,Y-1=1d@50% 800kBq --reference 2020-01-01 --on 2020-01-01")
     _ = output_of("receive Q Y-1=1d 400kBq --reference 2020-01-01 --on 2020-01-02")
     _ = output_of("split P P1=1 P2=3 --on 2020-01-03")
@@ -240,7 +246,7 @@ test "the whole inventory's activity" with scenarios {
 }
 
 test "a curie is reported in every unit" with scenarios {
-  scenarios.run(main, autostart: false, () => {
+  with_new_machine(() => {
     _ = output_of("receive S H-3 1Ci --reference 2020-01-01 --on 2020-01-01")
     figures = [
       "3.7e+10 Bq", "3.7e+07 kBq", "37000 MBq", "37 GBq", "0.037 TBq", "3.7e-05 PBq", "1e+09 nCi",
@@ -256,7 +262,7 @@ test "a curie is reported in every unit" with scenarios {
 
 // 2⁻³³² is 1.142987e-100.
 test "an activity is shown down to 1e-100 Bq" with scenarios {
-  scenarios.run(main, autostart: false, () => {
+  with_new_machine(() => {
     _ = output_of("receive S X-1=1d 1Bq --reference 2020-01-01 --on 2020-01-01")
     expect output_of("activity S --on 2020-11-28").ends_with(" 1.142987e-100\n")
     expect output_of("activity S --on 2020-11-29").ends_with(" 0\n")
@@ -295,7 +301,7 @@ test "daughters grow in from the reference date, or from the arrival if that's e
     "800kBq --reference 2020-01-01 --on 2020-01-03",
     "400kBq --reference 2020-01-03 --on 2020-01-01",
   )
-  scenarios.run(main, autostart: false, () => {
+  with_new_machine(() => {
     _ = output_of("receive R X-1=2d,Y-1=1d@50% {certificate}")
     expect output_of("activity R --on 2020-01-03 --unit kBq") == """
       On 2020-01-03: R is held
@@ -353,7 +359,7 @@ test "no activity has no sensitivity, and a certified one doesn't depend on a ha
 
 // Runs a scene on a ledger whose source G1 arrived three days before its reference date.
 fn with_early_generator(scene: fn()) {
-  scenarios.run(main, autostart: false, () => {
+  with_new_machine(() => {
     chain = "Mo-99=66h,Tc-99m=6h@87.6%"
     expect output_of("receive G1 {chain} 2Ci --reference 2020-01-08 --on 2020-01-05")
       == "2020-01-05 received G1: {chain}, 74000000000Bq on 2020-01-08\n"
@@ -425,7 +431,7 @@ const s1_correction_line = "corrected (GBq typed for MBq): {right_s1_line}"
 
 // Runs a scene on a ledger in which S1 was received in the wrong unit, split, and then corrected.
 fn with_corrected_receipt(scene: fn()) {
-  scenarios.run(main, autostart: false, () => {
+  with_new_machine(() => {
     expect output_of(wrong_s1) == wrong_s1_line
     expect output_of("split S1 S1a=1 S1b=3 --on 2024-05-01") == s1_split_line
     expect output_of("{right_s1} --correct 'GBq typed for MBq'") == s1_correction_line
@@ -478,7 +484,7 @@ test "a refused correction says why, and records nothing" with scenarios {
 
 // As floats, 4.1MBq is a little less than 4100000Bq.
 test "a correction is judged by its line, and not by how it was typed" with scenarios {
-  scenarios.run(main, autostart: false, () => {
+  with_new_machine(() => {
     dates = "--reference 2020-01-01 --on 2020-01-01"
     _ = output_of("receive S H-3 4.1MBq {dates}")
     expect run_command("receive S H-3=12.32y 4100000Bq {dates} --correct x").exit_code == 1
@@ -580,7 +586,7 @@ const stated_split = "split S1 S1a=10MBq S1b=rest S1c=100uCi --on 2024-05-01"
 const stated_split_line = "2024-05-01 split S1: S1a=10000000Bq S1b=rest S1c=3700000Bq\n"
 
 fn with_stated_split(scene: fn()) {
-  scenarios.run(main, autostart: false, () => {
+  with_new_machine(() => {
     expect output_of(right_s1) == right_s1_line
     expect output_of(stated_split) == stated_split_line
     scene()
@@ -649,7 +655,7 @@ test "a part can be split again, and that can be corrected from one form to the 
 
 test "activities need one rest and no weights, and have to leave the rest something"
     with scenarios {
-  scenarios.run(main, autostart: false, () => {
+  with_new_machine(() => {
     _ = output_of(right_s1)
     for parts in [
       "S1a=10MBq S1b=rest S1c=1",
@@ -680,7 +686,7 @@ test "rounding neither leaves a rest nor takes one away" with scenarios {
     ("2e-40Bq", "A=1e-40Bq B=1e-40Bq", "A=1e-40Bq", "1e-40"),
     ("1e40Bq", "A=1e40Bq", "A=1e-40Bq", "1e+40"),
   )
-  scenarios.run(main, autostart: false, () => {
+  with_new_machine(() => {
     _ = output_of("receive S H-3 {certified} --reference 2020-01-01 --on 2020-01-01")
     expect run_command("split S R=rest {all} --on 2020-01-01").exit_code == 1
     _ = output_of("split S R=rest {less} --on 2020-01-01")
@@ -747,7 +753,7 @@ test "an entry or a correction warns of just its dates that are over 90 days awa
   // The second is 90 days on, in a leap year.
   dates = ["2028-01-07", "2028-04-06", "2028-04-07", "2082-01-07"]
   (on, reference) = (dates[each(0..4)], dates[each(0..4)])
-  scenarios.run(main, autostart: false, () => {
+  with_new_machine(() => {
     set_time(now)
     _ = output_of(receive_a)
     of_on: Text = if on > dates[1] { future_warning(on) } else { "" }
@@ -805,7 +811,7 @@ test "a correction or a void takes its turn with any other command" with scenari
 }
 
 test "several first receipts at once all go into one ledger" with scenarios {
-  scenarios.run(main, autostart: false, () => {
+  with_new_machine(() => {
     lines = simulate(only: [], () => tasks.map_index(3, i => {
       result = run_command("receive S{i} H-3 1Bq --reference 2020-01-01 --on 2020-01-01")
       expect result.exit_code == 0 and not result.stderr.contains("warning")
@@ -822,7 +828,7 @@ test "whatever fails, an entry is whole or absent, and kept if it was confirmed"
   // journal.end is the least length that the log may have. It's written after the entry is synced,
   // so a failure can leave the previous one in place, which is still true.
   with_ledger(() => check_all_or_nothing(action.arguments, reads: ["history"], ignored_files: [
-    "ledger/journal.end",
+    note_path,
   ]))
 }
 
@@ -840,7 +846,7 @@ test "whatever fails, a correction or a void is whole or absent, and is safe to 
 }
 
 test "whatever fails while the ledger is created, it can be used afterward" with scenarios {
-  scenarios.run(main, autostart: false, () => {
+  with_new_machine(() => {
     first = simulate(() => run_command(receive_a))
     scenarios.power_loss()
     if first.exit_code == 0 or not first.stdout.is_empty() {
@@ -895,15 +901,13 @@ test "whatever fails in a command, what's reported next survives a power cut" wi
 }
 
 test "a ledger whose folder can't be made is a storage error" with scenarios {
-  scenarios.run(main, autostart: false, () => {
+  with_new_machine(() => {
     write_file("ledger", "not a folder")
     expect run_command(receive_a).exit_code == 3
   })
 }
 
 const b_line = "2020-01-01 received B: H-3=12.32y, 1Bq on 2020-01-01\n"
-const log_paths: List<Text> = ["ledger/journal.0", "ledger/journal.1"]
-const note_path = "ledger/journal.end"
 
 const no_note_warning =
   "warning: ledger/journal.end is missing or damaged, so the latest entries may have been lost\n"
@@ -915,8 +919,8 @@ fn with_cut_journal(scene: fn()) {
   with_ledger(() => {
     _ = output_of("receive B H-3 1Bq --reference 2020-01-01 --on 2020-01-01")
     _ = output_of("receive LAST H-3 1Bq --reference 2020-01-01 --on 2020-01-01")
-    journal = bytes_of("ledger/journal.0")
-    write_file("ledger/journal.0", journal.cut_bytes("LAST").0)
+    journal = bytes_of(log_paths[0])
+    write_file(log_paths[0], journal.cut_bytes("LAST").0)
     scene()
   })
 }
@@ -1063,7 +1067,7 @@ test "a journal that's cut short after a power cut is refused" with scenarios {
 }
 
 test "a journal that's cut short after an interrupted command can be used again" with scenarios {
-  scenarios.run(main, autostart: false, () => {
+  with_new_machine(() => {
     lines = List.filled_by(
       100,
       i => output_of("receive S{i + 1} Co-60 1GBq --reference 2020-01-01 --on 2020-01-01"),
@@ -1098,14 +1102,18 @@ test "whatever fails, an entry that's confirmed with no warning can't be lost un
   })
 }
 
-// The first version of the program wrote this ledger, and printed these reports. Don't write it
-// again with a later one: the point is that the ledgers which laboratories have still mean the
-// same.
+// Puts a ledger that an earlier version wrote on the machine. Don't write those again with a later
+// one: the point is that the ledgers which laboratories have still mean the same.
+fn install(files: [(Str, [u8])]) {
+  for (name, contents) in files { write_file("ledger/{name}", contents) }
+}
+
+// The first version of the program wrote this ledger, and printed the reports in its test.
 const first_ledger = embed "golden/"
 
 test "a ledger from the first version gives the same history and inventory" with scenarios {
-  scenarios.run(main, autostart: false, () => {
-    for (name, contents) in first_ledger { write_file("ledger/{name}", contents) }
+  with_new_machine(() => {
+    install(first_ledger)
     expect run_command("history") == CommandResult {
       stdout: """
         2020-02-29 received OLD: X-1=2y,X-2=30d@87.6%,X-3=12h,X-4=45min,X-5=20s,X-6=5ms,X-7=164.3us, 55500000Bq on 2019-03-04
@@ -1149,12 +1157,12 @@ test "a ledger from the first version gives the same history and inventory" with
   })
 }
 
-// Likewise, the last version that could only split by weights wrote this one.
+// The last version that could only split by weights wrote this ledger.
 const amended_ledger = embed "golden_amended/"
 
 test "splits that an earlier version corrected or voided read as they did" with scenarios {
-  scenarios.run(main, autostart: false, () => {
-    for (name, contents) in amended_ledger { write_file("ledger/{name}", contents) }
+  with_new_machine(() => {
+    install(amended_ledger)
     expect run_command("history") == CommandResult {
       stdout: """
         2020-02-01 received S: Sr-90=28.79y,Y-90=64.05h, 37000000Bq on 2020-01-01
@@ -1171,12 +1179,12 @@ test "splits that an earlier version corrected or voided read as they did" with 
   })
 }
 
-// Likewise, the last version that took invisible characters in an id wrote this one.
+// The last version that took invisible characters in a new id wrote this ledger.
 const invisible_ledger = embed "golden_invisible/"
 
 test "a source that already has an invisible character in its id can still be used" with scenarios {
-  scenarios.run(main, autostart: false, () => {
-    for (name, contents) in invisible_ledger { write_file("ledger/{name}", contents) }
+  with_new_machine(() => {
+    install(invisible_ledger)
     (received, part) = ("S\u{200b}", "a\u{ad}")
     expect output_of("history") == """
       2020-01-01 received {received}: H-3=12.32y, 1Bq on 2020-01-01
@@ -1203,8 +1211,8 @@ test "a source that already has an invisible character in its id can still be us
   })
 }
 
-// Likewise, the last version that couldn't recover such a ledger wrote this one. Its last command
-// was interrupted and repeated, so all of its lines are in a rewrite, in journal.1.
+// The last version that couldn't recover a cut rewrite wrote this ledger. Its last command was
+// interrupted and repeated, so all of its lines are in a rewrite, in journal.1.
 const interrupted_ledger = embed "golden_interrupted/"
 
 // Each has the place in journal.1 at which it ends.
@@ -1228,14 +1236,14 @@ fn lines_before(cut: Int) -> Text {
 
 // Puts that ledger on the machine, and returns its journal.1.
 fn restore_interrupted_ledger() -> List<u8> {
-  for (name, contents) in interrupted_ledger { write_file("ledger/{name}", contents) }
+  install(interrupted_ledger)
   bytes_of(log_paths[1])
 }
 
 test "an existing ledger's rewrite of its lines can be cut anywhere after its heading"
     with scenarios {
   set_time_limit(120s)
-  scenarios.run(main, autostart: false, () => {
+  with_new_machine(() => {
     journal = restore_interrupted_ledger()
     for cut in 64..journal.size {
       _ = restore_interrupted_ledger()
@@ -1254,7 +1262,7 @@ test "an existing ledger's rewrite of its lines can be cut anywhere after its he
 // Runs a scene on that ledger with no note, and with journal.1, which it's given, cut in its last
 // line.
 fn with_cut_rewrite(scene: fn([u8])) {
-  scenarios.run(main, autostart: false, () => {
+  with_new_machine(() => {
     damaged = copy restore_interrupted_ledger()[..430]
     write_file(log_paths[1], damaged)
     remove_file(note_path)
@@ -1310,7 +1318,7 @@ test "mending a cut takes its turn with any other command" with scenarios {
 
 test "damage that has something whole after it isn't taken for a cut" with scenarios {
   set_time_limit(120s)
-  scenarios.run(main, autostart: false, () => {
+  with_new_machine(() => {
     journal = restore_interrupted_ledger()
     remove_file(note_path)
 
@@ -1527,7 +1535,7 @@ test "the inventory agrees with a plain model, and no entry changes an earlier r
   steps: Steps,
 ) with scenarios {
   set_time_limit(120s)
-  scenarios.run(main, autostart: false, () => {
+  with_new_machine(() => {
     var model = List<ModelSource>()
     _ = output_of(take_step(edit model, :receive(:a, 2, 1)).0)
     var before = daily_reports()
@@ -1671,7 +1679,7 @@ test "corrections and voids agree with the plain model, and change no earlier re
   moves: Moves,
 ) with scenarios {
   set_time_limit(120s)
-  scenarios.run(main, autostart: false, () => {
+  with_new_machine(() => {
     var book = begin_book(form), before = daily_reports()
     for move in moves {
       first_day = make_move(edit book, move)
@@ -1710,7 +1718,7 @@ test "reports are a new ledger's, and --as-of gives every earlier answer again" 
     "history --current",
   ]
   queries = reports + ["history", "history --current --numbered"]
-  scenarios.run(main, autostart: false, () => {
+  with_new_machine(() => {
     var book = begin_book(form), earlier = Map<Int, List<CommandResult>>()
     earlier[book.lines.size] = answers(queries, "")
     for move in moves {
