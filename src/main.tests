@@ -6,8 +6,8 @@ import server/scenarios {
   start_command, write_file,
 }
 
-const receive_a = "receive A Sr-90 37MBq --reference 2020-01-01 --on 2020-02-01"
-const a_line = "2020-02-01 received A: Sr-90=28.79y,Y-90=64.05h, 37000000Bq on 2020-01-01\n"
+const receive_s1 = "receive S1 Sr-90 37MBq --reference 2020-01-01 --on 2020-02-01"
+const s1_line = "2020-02-01 received S1: Sr-90=28.79y,Y-90=64.05h, 37000000Bq on 2020-01-01\n"
 
 const log_paths: List<Text> = ["ledger/journal.0", "ledger/journal.1"]
 const note_path = "ledger/journal.end"
@@ -15,10 +15,10 @@ const note_path = "ledger/journal.end"
 // Runs a scene on a machine that has the program, and no ledger yet.
 fn with_new_machine(scene: fn()) { scenarios.run(main, autostart: false, scene: scene) }
 
-// Runs a scene on a machine whose ledger has the source A.
+// Runs a scene on a machine whose ledger has the source S1.
 fn with_ledger(scene: fn()) {
   with_new_machine(() => {
-    expect output_of(receive_a) == a_line
+    expect output_of(receive_s1) == s1_line
     scene()
   })
 }
@@ -35,30 +35,30 @@ fn complaint(exit_code: Int, message: Str) -> CommandResult {
 
 test "each entry is confirmed, and stays in the history" with scenarios {
   with_ledger(() => {
-    split_line = "2021-01-01 split A: B=1 C=3\n"
+    split_line = "2021-01-01 split S1: B=1 C=3\n"
     disposal_line = "2022-01-01 disposed of B\n"
-    expect run_command("split A B=1 C=3 --on 2021-01-01") == CommandResult { stdout: split_line }
+    expect run_command("split S1 B=1 C=3 --on 2021-01-01") == CommandResult { stdout: split_line }
     expect run_command("dispose B --on 2022-01-01") == CommandResult { stdout: disposal_line }
-    expect output_of("history") == a_line + split_line + disposal_line
+    expect output_of("history") == s1_line + split_line + disposal_line
   })
 }
 
 test "a refusal says why, and records nothing" with scenarios {
   with_ledger(() => {
-    expect run_command(receive_a) == complaint(1, "the id A is already in use")
+    expect run_command(receive_s1) == complaint(1, "the id S1 is already in use")
     expect run_command("dispose Z --on 2021-01-01") == complaint(1, "there's no source Z")
-    expect run_command("dispose A --on 2020-01-31")
-      == complaint(1, "A wasn't held until 2020-02-01")
-    expect run_command("split A B=1 --on 2021-01-01")
+    expect run_command("dispose S1 --on 2020-01-31")
+      == complaint(1, "S1 wasn't held until 2020-02-01")
+    expect run_command("split S1 B=1 --on 2021-01-01")
       == complaint(2, "a split needs at least two parts")
     expect run_command("receive B Co-60 5 --reference 2020-01-01 --on 2020-01-01")
       == complaint(2, "\"5\" isn't an activity, such as 37MBq")
-    expect run_command("dispose A --on 2021-02-29").exit_code == 2
-    expect output_of("history") == a_line
+    expect run_command("dispose S1 --on 2021-02-29").exit_code == 2
+    expect output_of("history") == s1_line
 
-    _ = output_of("dispose A --on 2021-01-01")
-    expect run_command("split A B=1 C=1 --on 2020-06-01")
-      == complaint(1, "A was disposed of on 2021-01-01")
+    _ = output_of("dispose S1 --on 2021-01-01")
+    expect run_command("split S1 B=1 C=1 --on 2020-06-01")
+      == complaint(1, "S1 was disposed of on 2021-01-01")
   })
 }
 
@@ -71,12 +71,12 @@ test "an option that takes a value can't be given twice, even with the same one"
       ("{receive} --ledger other --ledger ledger", "--ledger"),
       ("--ledger ledger {receive} --ledger other", "--ledger"),
       (
-        "receive A H-3 1Bq --reference 2020-01-01 --on 2020-01-01 --correct x --correct y",
+        "receive S1 H-3 1Bq --reference 2020-01-01 --on 2020-01-01 --correct x --correct y",
         "--correct",
       ),
-      ("split A B=1 C=1 --on 2021-01-01 --on 2021-01-01", "--on"),
-      ("dispose A --on 2021-01-01 --correct x --correct x", "--correct"),
-      ("void receipt A --reason x --reason x", "--reason"),
+      ("split S1 B=1 C=1 --on 2021-01-01 --on 2021-01-01", "--on"),
+      ("dispose S1 --on 2021-01-01 --correct x --correct x", "--correct"),
+      ("void receipt S1 --reason x --reason x", "--reason"),
       ("activity --on 2021-01-01 --unit Bq --unit Bq", "--unit"),
       ("sensitivity --on 2021-01-01 --as-of 1 --as-of 1", "--as-of"),
       ("history --as-of 1 --as-of 1", "--as-of"),
@@ -88,17 +88,17 @@ test "an option that takes a value can't be given twice, even with the same one"
     }
 
     expect run_command("--ledger other history").exit_code == 3
-    expect output_of("history --current --numbered --current --numbered") == "1 {a_line}"
+    expect output_of("history --current --numbered --current --numbered") == "1 {s1_line}"
   })
 }
 
 test "an invisible character doesn't make a second source" with scenarios {
   with_ledger(() => {
-    receipt = run_command("receive A\u{200b} Co-60 1GBq --reference 2020-01-01 --on 2020-01-01")
+    receipt = run_command("receive S1\u{200b} Co-60 1GBq --reference 2020-01-01 --on 2020-01-01")
     expect receipt.exit_code == 2 and receipt.stderr.contains("U+200B")
-    split = run_command("split A a=1 a\u{ad}=1 --on 2021-01-01")
+    split = run_command("split S1 a=1 a\u{ad}=1 --on 2021-01-01")
     expect split.exit_code == 2 and split.stderr.contains("U+00AD")
-    expect output_of("history") == a_line
+    expect output_of("history") == s1_line
   })
 }
 
@@ -131,16 +131,16 @@ test "no command gives a new source an id with any invisible character, wherever
     with scenarios {
   set_time_limit(120s)
   with_ledger(() => {
-    _ = output_of("receive S H-3 1Bq --reference 2020-01-01 --on 2020-01-01")
-    _ = output_of("split S S1=1 S2=1 --on 2021-01-01")
+    _ = output_of("receive T H-3 1Bq --reference 2020-01-01 --on 2020-01-01")
+    _ = output_of("split T T1=1 T2=1 --on 2021-01-01")
     before = output_of("history")
     for code in invisible_ranges.flat_map(((first, last)) => [copy first, copy last]) {
       char = char_of(code)
       for command in [
         "receive {char}B H-3 1Bq --reference 2020-01-01 --on 2020-01-01",
-        "split A B{char}1=1 C=1 --on 2021-01-01",
-        "split A B=1Bq C{char}=rest --on 2021-01-01",
-        "split S S1=1 S2=1 {char}=1 --on 2021-01-01 --correct x",
+        "split S1 B{char}1=1 C=1 --on 2021-01-01",
+        "split S1 B=1Bq C{char}=rest --on 2021-01-01",
+        "split T T1=1 T2=1 {char}=1 --on 2021-01-01 --correct x",
       ] {
         result = run_command(command)
         expect result.exit_code == 2 and result.stderr.contains("U+{code}")
@@ -153,8 +153,8 @@ test "no command gives a new source an id with any invisible character, wherever
 
 test "visible letters that look alike make different ids" with scenarios {
   with_ledger(() => {
-    parts = "\u{391}=1 \u{410}=1 \u{c5}=1 A\u{30a}=1"
-    expect output_of("split A {parts} --on 2021-01-01") == "2021-01-01 split A: {parts}\n"
+    parts = "A=1 \u{391}=1 \u{410}=1 \u{c5}=1 A\u{30a}=1"
+    expect output_of("split S1 {parts} --on 2021-01-01") == "2021-01-01 split S1: {parts}\n"
   })
 }
 
@@ -199,10 +199,10 @@ test "the built-in chains" with scenarios {
 
 test "an entry stands if its confirmation can't be printed" with scenarios {
   with_ledger(() => {
-    process = start_command("dispose A --on 2021-01-01")
+    process = start_command("dispose S1 --on 2021-01-01")
     process.close_output()
     expect process.wait_for_exit(1m) == 4
-    expect output_of("history") == a_line + "2021-01-01 disposed of A\n"
+    expect output_of("history") == s1_line + "2021-01-01 disposed of S1\n"
   })
 }
 
@@ -420,21 +420,19 @@ test "a source counts on the day of its disposal, and then has nothing and can't
 }
 
 const wrong_s1 = "receive S1 Sr-90 37GBq --reference 2020-01-01 --on 2020-02-01"
-const right_s1 = "receive S1 Sr-90 37MBq --reference 2020-01-01 --on 2020-02-01"
 
 const wrong_s1_line =
   "2020-02-01 received S1: Sr-90=28.79y,Y-90=64.05h, 37000000000Bq on 2020-01-01\n"
 
-const right_s1_line = "2020-02-01 received S1: Sr-90=28.79y,Y-90=64.05h, 37000000Bq on 2020-01-01\n"
 const s1_split_line = "2024-05-01 split S1: S1a=1 S1b=3\n"
-const s1_correction_line = "corrected (GBq typed for MBq): {right_s1_line}"
+const s1_correction_line = "corrected (GBq typed for MBq): {s1_line}"
 
 // Runs a scene on a ledger in which S1 was received in the wrong unit, split, and then corrected.
 fn with_corrected_receipt(scene: fn()) {
   with_new_machine(() => {
     expect output_of(wrong_s1) == wrong_s1_line
     expect output_of("split S1 S1a=1 S1b=3 --on 2024-05-01") == s1_split_line
-    expect output_of("{right_s1} --correct 'GBq typed for MBq'") == s1_correction_line
+    expect output_of("{receive_s1} --correct 'GBq typed for MBq'") == s1_correction_line
     scene()
   })
 }
@@ -463,8 +461,8 @@ test "a correction carries through to the parts, and the wrong entry stays in th
 test "a refused correction says why, and records nothing" with scenarios {
   with_corrected_receipt(() => {
     before = output_of("history")
-    expect run_command("{right_s1} --correct again")
-      == complaint(1, "the entry already reads: {right_s1_line.trim()}")
+    expect run_command("{receive_s1} --correct again")
+      == complaint(1, "the entry already reads: {s1_line.trim()}")
     expect run_command("receive S1a H-3 1Bq --reference 2020-01-01 --on 2020-01-01 --correct x")
       == complaint(1, "S1a has no receipt in force")
     expect run_command("receive S1 H-3 1Bq --reference 2020-01-01 --on 2025-01-01 --correct x")
@@ -476,7 +474,7 @@ test "a refused correction says why, and records nothing" with scenarios {
       expect run_command("{wrong_s1} --correct {reason}").exit_code == 2
     }
 
-    expect run_command("--ledger typo {right_s1} --correct x")
+    expect run_command("--ledger typo {receive_s1} --correct x")
       == complaint(3, "there's no ledger in typo; the first receipt creates one")
     expect output_of("history") == before
   })
@@ -504,7 +502,7 @@ test "a source whose split is voided is held again, and its parts are unknown" w
 
     disposal_line = output_of("dispose S1 --on 2027-01-07")
     expect output_of("void disposal S1 --reason kept") == "voided (kept): {disposal_line}"
-    expect output_of("void receipt S1 --reason lost") == "voided (lost): {right_s1_line}"
+    expect output_of("void receipt S1 --reason lost") == "voided (lost): {s1_line}"
     expect output_of("activity --on 2027-01-07").starts_with("On 2027-01-07: 0 sources held\n")
     expect output_of(wrong_s1) == wrong_s1_line
   })
@@ -535,13 +533,13 @@ test "a refused void says why, and records nothing" with scenarios {
 
 test "the history can be numbered, or cut down to the entries in force" with scenarios {
   with_corrected_receipt(() => {
-    expect output_of("history --current") == right_s1_line + s1_split_line
-    expect output_of("history --current --numbered") == "3 {right_s1_line}2 {s1_split_line}"
+    expect output_of("history --current") == s1_line + s1_split_line
+    expect output_of("history --current --numbered") == "3 {s1_line}2 {s1_split_line}"
 
     _ = output_of(void_s1_split)
     expect output_of("history --numbered")
       == "1 {wrong_s1_line}2 {s1_split_line}3 {s1_correction_line}4 {s1_void_line}"
-    expect output_of("history --current --numbered") == "3 {right_s1_line}"
+    expect output_of("history --current --numbered") == "3 {s1_line}"
 
     _ = output_of("void receipt S1 --reason 'never arrived'")
     expect output_of("history --current") == ""
@@ -560,15 +558,14 @@ test "a report can look back to before a correction or a void" with scenarios {
 
       """
     expect output_of("history --as-of 2") == wrong_s1_line + s1_split_line
-    expect output_of("history --current --numbered --as-of 3")
-      == "3 {right_s1_line}2 {s1_split_line}"
+    expect output_of("history --current --numbered --as-of 3") == "3 {s1_line}2 {s1_split_line}"
     expect run_command("sensitivity S1b --on 2027-01-07 --as-of 1")
       == complaint(1, "there's no source S1b")
   })
 }
 
 test "--as-of takes the number of a line in the history" with scenarios {
-  report = each("history", "activity --on 2027-01-07", "sensitivity A --on 2027-01-07")
+  report = each("history", "activity --on 2027-01-07", "sensitivity S1 --on 2027-01-07")
   with_ledger(() => {
     expect output_of("{report} --as-of 1") == output_of(report)
     for beyond in ["2", "99999999999999999999"] {
@@ -586,8 +583,7 @@ const stated_split = "split S1 S1a=10MBq S1b=rest S1c=100uCi --on 2024-05-01"
 const stated_split_line = "2024-05-01 split S1: S1a=10000000Bq S1b=rest S1c=3700000Bq\n"
 
 fn with_stated_split(scene: fn()) {
-  with_new_machine(() => {
-    expect output_of(right_s1) == right_s1_line
+  with_ledger(() => {
     expect output_of(stated_split) == stated_split_line
     scene()
   })
@@ -613,7 +609,7 @@ test "parts have their stated activities, with their daughters, and the rest has
       all sources  total    66.68048
 
       """
-    expect output_of("history") == right_s1_line + stated_split_line
+    expect output_of("history") == s1_line + stated_split_line
   })
 }
 
@@ -655,8 +651,7 @@ test "a part can be split again, and that can be corrected from one form to the 
 
 test "activities need one rest and no weights, and have to leave the rest something"
     with scenarios {
-  with_new_machine(() => {
-    _ = output_of(right_s1)
+  with_ledger(() => {
     for parts in [
       "S1a=10MBq S1b=rest S1c=1",
       "S1a=10MBq S1b=rest S1c=rest",
@@ -673,7 +668,7 @@ test "activities need one rest and no weights, and have to leave the rest someth
     has = "S1 has 33336008.3960033Bq of its parent nuclide on 2024-05-01"
     expect run_command("split S1 S1a=30MBq S1b=rest S1c=4MBq --on 2024-05-01")
       == complaint(1, "{has}, and the parts have to come to less")
-    expect output_of("history") == right_s1_line
+    expect output_of("history") == s1_line
     expect output_of("split --help").contains("S1a=10MBq S1b=rest")
   })
 }
@@ -730,10 +725,10 @@ fn future_warning(date: Str) -> Text {
 
 test "a mistyped year is recorded, with a warning" with scenarios {
   with_ledger(() => {
-    line = "2206-01-01 disposed of A\n"
-    expect run_command("dispose A --on 2206-01-01")
+    line = "2206-01-01 disposed of S1\n"
+    expect run_command("dispose S1 --on 2206-01-01")
       == CommandResult { stdout: line, stderr: future_warning("2206-01-01") }
-    expect run_command("history") == CommandResult { stdout: a_line + line }
+    expect run_command("history") == CommandResult { stdout: s1_line + line }
     expect run_command("receive B Co-60 1GBq --reference 2072-01-05 --on 2020-01-05").stderr
       == future_warning("2072-01-05")
   })
@@ -755,15 +750,15 @@ test "an entry or a correction warns of just its dates that are over 90 days awa
   (on, reference) = (dates[each(0..4)], dates[each(0..4)])
   with_new_machine(() => {
     set_time(now)
-    _ = output_of(receive_a)
+    _ = output_of(receive_s1)
     of_on: Text = if on > dates[1] { future_warning(on) } else { "" }
     of_both = of_on
       + if reference > dates[1] and reference != on { future_warning(reference) } else { "" }
     for (command, warnings) in [
       ("receive R H-3 1Bq --reference {reference} --on {on}", of_both),
       ("receive R H-3 2Bq --reference {reference} --on {on} --correct x", of_both),
-      ("split A B=1 C=1 --on {on}", of_on),
-      ("split A B=1Bq C=rest --on {on} --correct x", of_on),
+      ("split S1 B=1 C=1 --on {on}", of_on),
+      ("split S1 B=1Bq C=rest --on {on} --correct x", of_on),
       ("dispose B --on 2028-01-07 --correct x", "sources: B has no disposal in force\n"),
       ("dispose B --on {on}", of_on),
       ("dispose B --on {on}", "sources: B was disposed of on {on}\n"),
@@ -773,7 +768,7 @@ test "an entry or a correction warns of just its dates that are over 90 days awa
       ("sensitivity R --on {on}", ""),
       ("history", ""),
       ("void disposal B --reason x", ""),
-      ("void split A --reason x", ""),
+      ("void split S1 --reason x", ""),
       ("void receipt R --reason x", ""),
     ] {
       result = run_command(command)
@@ -785,15 +780,15 @@ test "an entry or a correction warns of just its dates that are over 90 days awa
 
 table Action | arguments: Str {
   receive    | "receive B Co-60 1GBq --reference 2020-01-01 --on 2020-03-01"
-  split      | "split A B=1 C=3 --on 2021-01-01"
-  dispose    | "dispose A --on 2022-01-01"
+  split      | "split S1 B=1 C=3 --on 2021-01-01"
+  dispose    | "dispose S1 --on 2022-01-01"
   report     | "activity --on 2023-01-01"
 }
 
 // Each of these rules out Action.split, and is ruled out by it.
 table Amendment | arguments: Str {
-  correct       | "receive A Sr-90 1MBq --reference 2020-01-01 --on 2021-06-01 --correct late"
-  void          | "void receipt A --reason 'never arrived'"
+  correct       | "receive S1 Sr-90 1MBq --reference 2020-01-01 --on 2021-06-01 --correct late"
+  void          | "void receipt S1 --reason 'never arrived'"
 }
 
 test "two commands at once act as if one ran after the other" with scenarios {
@@ -847,15 +842,15 @@ test "whatever fails, a correction or a void is whole or absent, and is safe to 
 
 test "whatever fails while the ledger is created, it can be used afterward" with scenarios {
   with_new_machine(() => {
-    first = simulate(() => run_command(receive_a))
+    first = simulate(() => run_command(receive_s1))
     scenarios.power_loss()
     if first.exit_code == 0 or not first.stdout.is_empty() {
-      expect output_of("history") == a_line
+      expect output_of("history") == s1_line
       expect first.stderr.contains("warning") or run_command("history").stderr == ""
     }
 
-    _ = run_command(receive_a)
-    expect output_of("history") == a_line
+    _ = run_command(receive_s1)
+    expect output_of("history") == s1_line
   })
 }
 
@@ -878,7 +873,7 @@ test "an entry that was written just before a kill is kept once the history has 
     with scenarios {
   with_ledger(() => {
     _ = simulate(replay: kill_before_sync, () => run_command(Action.dispose.arguments))
-    both_lines = a_line + "2022-01-01 disposed of A\n"
+    both_lines = s1_line + "2022-01-01 disposed of S1\n"
     expect output_of("history") == both_lines
     scenarios.power_loss()
     expect output_of("history") == both_lines
@@ -903,7 +898,7 @@ test "whatever fails in a command, what's reported next survives a power cut" wi
 test "a ledger whose folder can't be made is a storage error" with scenarios {
   with_new_machine(() => {
     write_file("ledger", "not a folder")
-    expect run_command(receive_a).exit_code == 3
+    expect run_command(receive_s1).exit_code == 3
   })
 }
 
@@ -927,7 +922,7 @@ fn with_cut_journal(scene: fn()) {
 
 test "a journal that was cut short is refused while its note is whole" with scenarios {
   with_cut_journal(() => {
-    result = run_command(each("history", "activity --on 2021-01-01", "dispose A --on 2021-01-01"))
+    result = run_command(each("history", "activity --on 2021-01-01", "dispose S1 --on 2021-01-01"))
     expect result.exit_code == 3 and result.stdout == "" and result.stderr.contains("cut short")
   })
 }
@@ -957,7 +952,7 @@ test "every command warns if the journal's note is missing" with scenarios {
   with_cut_journal(() => {
     remove_file(note_path)
     expect run_command("history")
-      == CommandResult { stdout: a_line + b_line, stderr: no_note_warning }
+      == CommandResult { stdout: s1_line + b_line, stderr: no_note_warning }
     expect run_command("activity --on 2021-01-01").stderr == no_note_warning
     expect run_command("activity LAST --on 2021-01-01") == CommandResult {
       exit_code: 1,
@@ -965,9 +960,9 @@ test "every command warns if the journal's note is missing" with scenarios {
     }
 
     // An entry can still be recorded, and that writes a new note.
-    disposal = run_command("dispose A --on 2021-01-01")
+    disposal = run_command("dispose S1 --on 2021-01-01")
     expect disposal.exit_code == 0 and disposal.stderr.starts_with(no_note_warning)
-    expect run_command("history") == CommandResult { stdout: a_line + b_line + disposal.stdout }
+    expect run_command("history") == CommandResult { stdout: s1_line + b_line + disposal.stdout }
   })
 }
 
@@ -977,7 +972,7 @@ test "a refused entry doesn't end the warning" with scenarios {
     expect run_command("dispose S5 --on 2021-01-01")
       == CommandResult { exit_code: 1, stderr: no_note_warning + "sources: there's no source S5\n" }
 
-    expect run_command("history") == CommandResult { stdout: a_line, stderr: no_note_warning }
+    expect run_command("history") == CommandResult { stdout: s1_line, stderr: no_note_warning }
   })
 }
 
@@ -986,9 +981,9 @@ const attempts: List<Text> = [
   Action.dispose.arguments,
   Amendment.correct.arguments,
   Amendment.void.arguments,
-  receive_a,
-  "{receive_a} --correct unchanged",
-  "void split A --reason x",
+  receive_s1,
+  "{receive_s1} --correct unchanged",
+  "void split S1 --reason x",
 ]
 
 test "whatever is refused or fails, the warning lasts until the history has a new line"
@@ -999,9 +994,9 @@ test "whatever is refused or fails, the warning lasts until the history has a ne
     remove_file(note_path)
     result = simulate(() => run_command(command))
     history = run_command("history")
-    if history.stdout == a_line { expect history.stderr == no_note_warning }
+    if history.stdout == s1_line { expect history.stderr == no_note_warning }
     if result.exit_code == 0 and not result.stderr.contains("wasn't saved") {
-      expect history == CommandResult { stdout: a_line + result.stdout }
+      expect history == CommandResult { stdout: s1_line + result.stdout }
     }
   })
 }
@@ -1038,7 +1033,7 @@ test "a note with a changed digit gets the same warning" with scenarios {
     note[1] = if note[1] == '1' { '2' } else { '1' }
     write_file(note_path, note)
     expect run_command("history")
-      == CommandResult { stdout: a_line + b_line, stderr: no_note_warning }
+      == CommandResult { stdout: s1_line + b_line, stderr: no_note_warning }
   })
 }
 
@@ -1095,7 +1090,7 @@ test "whatever fails, an entry that's confirmed with no warning can't be lost un
     result = simulate(() => run_command(Action.dispose.arguments))
     if result.stdout == "" or result.stderr.contains("warning") { return }
     scenarios.power_loss()
-    expect run_command("history") == CommandResult { stdout: a_line + result.stdout }
+    expect run_command("history") == CommandResult { stdout: s1_line + result.stdout }
 
     for i, path in log_paths { write_file(path, backup[i]) }
     expect run_command("history").exit_code == 3
@@ -1353,9 +1348,9 @@ test "a cut journal can be used again, whatever failed while its lines were rewr
     for path in log_paths { write_file(path, bytes_of(path).cut_bytes("LAST").0) }
     remove_file(note_path)
 
-    expect run_command("history") == CommandResult { stdout: a_line, stderr: no_note_warning }
+    expect run_command("history") == CommandResult { stdout: s1_line, stderr: no_note_warning }
     expect output_of(receive_n) == n_line
-    expect run_command("history") == CommandResult { stdout: a_line + n_line }
+    expect run_command("history") == CommandResult { stdout: s1_line + n_line }
   })
 }
 
