@@ -1359,6 +1359,7 @@ test "a cut journal can be used again, whatever failed while its lines were rewr
 type Label = a | b | c | d | e
 type Day = Int where 1 <= it <= 6
 type Weight = Int where 1 <= it <= 9
+type Kilobecquerels = Int where 1 <= it <= 9
 
 // In a split by activity, one part is the rest, and the other's weight picks its activity.
 type Form = weights | rest_first | rest_last
@@ -1367,24 +1368,22 @@ type Form = weights | rest_first | rest_last
 // day that it was given it. On other days, rounding would decide such a tie.
 fn stated(weight: Weight) -> F64 { F64(1000 * weight + 13) / 10.0 }
 
-fn parts_text(
-  form: Form,
-  left: Label,
-  left_weight: Weight,
-  right: Label,
-  right_weight: Weight,
-) -> Text {
-  match form {
-    :weights => "{left.name}={left_weight} {right.name}={right_weight}"
-    :rest_first => "{left.name}=rest {right.name}={stated(right_weight)}Bq"
-    :rest_last => "{left.name}={stated(left_weight)}Bq {right.name}=rest"
+data ModelPart { label: Label, weight: Weight }
+data Division { form: Form, left: ModelPart, right: ModelPart }
+
+fn Division.parts_text(self) -> Text {
+  (left, right) = (@left.label.name, @right.label.name)
+  match @form {
+    :weights => "{left}={@left.weight} {right}={@right.weight}"
+    :rest_first => "{left}=rest {right}={stated(@right.weight)}Bq"
+    :rest_last => "{left}={stated(@left.weight)}Bq {right}=rest"
   }
 }
 
 // A split or a disposal picks one of the sources so far, whether or not it's still there.
 type Step =
   | receive(Label, on: Day, reference: Day)
-  | split(pick: u8, on: Day, Form, Label, Weight, Label, Weight)
+  | split(pick: u8, on: Day, Division)
   | dispose(pick: u8, on: Day)
 
 type Steps = List<Step> where it.size <= 6
@@ -1410,10 +1409,7 @@ fn date(day: Int) -> Text { "2020-01-0{day}" }
 
 data ModelEntry { id: Text, on: Int, details: Details }
 
-type Details =
-  | receipt(kilobecquerels: Int, reference: Int)
-  | split(Form, Label, Weight, Label, Weight)
-  | disposal
+type Details = receipt(kilobecquerels: Int, reference: Int) | split(Division) | disposal
 
 fn Step.entry(self, model: [ModelSource]) -> ModelEntry {
   // If every receipt was voided, there's no source to pick.
@@ -1424,10 +1420,10 @@ fn Step.entry(self, model: [ModelSource]) -> ModelEntry {
       on,
       details: :receipt(1, reference),
     }
-    :split(pick, on, form, left, left_weight, right, right_weight) => ModelEntry {
+    :split(pick, on, division) => ModelEntry {
       id: ids[Int(pick) % ids.size],
       on,
-      details: :split(form, left, left_weight, right, right_weight),
+      details: :split(division),
     }
     :dispose(pick, on) => ModelEntry { id: ids[Int(pick) % ids.size], on, details: :disposal }
   }
@@ -1437,8 +1433,7 @@ fn ModelEntry.command(self) -> Text {
   start = match @details {
     :receipt(kilobecquerels, reference) =>
       "receive {@id} X-1=2d,Y-1=1d@50% {kilobecquerels}kBq --reference {date(reference)}"
-    :split(form, left, left_weight, right, right_weight) =>
-      "split {@id} {parts_text(form, left, left_weight, right, right_weight)}"
+    :split(division) => "split {@id} {division.parts_text()}"
     :disposal => "dispose {@id}"
   }
 
@@ -1458,21 +1453,25 @@ fn take_entry(edit model: List<ModelSource>, entry: ModelEntry) -> Bool {
   at = ids.find(id) else return false
   whole = copy model[at]
   if whole.last_day is not none or on < whole.first_day { return false }
-  if entry.details is :split(form, left, left_weight, right, right_weight) {
-    if left == right or ids.has(left.name) or ids.has(right.name) { return false }
+  if entry.details is :split(division) {
+    Division { form, left, right } = division
+    if left.label == right.label or ids.has(left.label.name) or ids.has(right.label.name) {
+      return false
+    }
+
     had = whole.activities(on).0
     (left_amount, right_amount) = match form {
-      :weights => (F64(left_weight), F64(right_weight))
-      :rest_first => (had - stated(right_weight), stated(right_weight))
-      :rest_last => (stated(left_weight), had - stated(left_weight))
+      :weights => (F64(left.weight), F64(right.weight))
+      :rest_first => (had - stated(right.weight), stated(right.weight))
+      :rest_last => (stated(left.weight), had - stated(left.weight))
     }
 
     // The rest has to get more than this model's own rounding.
     if min(left_amount, right_amount) < 1e-9 { return false }
     model[at].last_day = on - 1
-    for (label, amount) in [(left, left_amount), (right, right_amount)] {
+    for (part, amount) in [(left, left_amount), (right, right_amount)] {
       becquerels = whole.becquerels * amount / (left_amount + right_amount)
-      model.push(ModelSource { ..whole, id: label.name, becquerels, first_day: on })
+      model.push(ModelSource { ..whole, id: part.label.name, becquerels, first_day: on })
     }
   } else {
     model[at].last_day = on
@@ -1554,7 +1553,7 @@ test "the inventory agrees with a plain model, and no entry changes an earlier r
 // correction uses as many of its values as that kind of entry has.
 type Move =
   | enter(Step)
-  | correct(pick: u8, on: Day, reference: Day, Form, Label, Weight, Label, Weight)
+  | correct(pick: u8, on: Day, kilobecquerels: Kilobecquerels, reference: Day, Division)
   | void(pick: u8)
 
 type Moves = List<Move> where it.size <= 8
@@ -1562,7 +1561,7 @@ type Moves = List<Move> where it.size <= 8
 fn ModelEntry.kind(self) -> Str {
   match @details {
     :receipt(_, _) => "receipt"
-    :split(_, _, _, _, _) => "split"
+    :split(_) => "split"
     :disposal => "disposal"
   }
 }
@@ -1571,8 +1570,7 @@ fn ModelEntry.line(self) -> Text {
   event = match @details {
     :receipt(kilobecquerels, reference) =>
       "received {@id}: X-1=2d,Y-1=1d@50%, {kilobecquerels}000Bq on {date(reference)}"
-    :split(form, left, left_weight, right, right_weight) =>
-      "split {@id}: {parts_text(form, left, left_weight, right, right_weight)}"
+    :split(division) => "split {@id}: {division.parts_text()}"
     :disposal => "disposed of {@id}"
   }
 
@@ -1612,11 +1610,11 @@ fn Book.attempt(edit self, move: Move) -> (Text, Int?) {
       @lines.push(entry.line())
       (entry.command(), entry.on)
     }
-    :correct(pick, on, reference, form, left, left_weight, right, right_weight) => {
+    :correct(pick, on, kilobecquerels, reference, division) => {
       picked = @entered[Int(pick) % @entered.size]
       details: Details = match picked.details {
-        :receipt(_, _) => :receipt(left_weight, reference)
-        :split(_, _, _, _, _) => :split(form, left, left_weight, right, right_weight)
+        :receipt(_, _) => :receipt(kilobecquerels, reference)
+        :split(_) => :split(division)
         :disposal => :disposal
       }
 
@@ -1662,7 +1660,12 @@ fn make_move(edit book: Book, move: Move) -> Int? {
 // The source a is split into b and c, and c is disposed of.
 fn begin_book(form: Form) -> Book {
   var book = Book {}
-  for step in [Step.receive(:a, 2, 1), :split(0, 3, form, :b, 1, :c, 3), :dispose(2, 5)] {
+  (left, right) = (ModelPart { label: :b, weight: 1 }, ModelPart { label: :c, weight: 3 })
+  for step in [
+    Step.receive(:a, 2, 1),
+    :split(0, 3, Division { form, left, right }),
+    :dispose(2, 5),
+  ] {
     expect make_move(edit book, :enter(step)) is not none
   }
 
