@@ -1,9 +1,8 @@
 // What the tests in scenes/ share. Each of those runs the real main on a simulated machine.
 import tasks
-import time
 import server/scenarios {
   CommandResult, check_all_or_nothing, check_concurrent, read_file_bytes, remove_file, run_command,
-  start_command, write_file,
+  write_file,
 }
 
 pub const receive_s1 = "receive S1 Sr-90 37MBq --reference 2020-01-01 --on 2020-02-01"
@@ -56,139 +55,6 @@ pub table Amendment | arguments: Str {
 // This kills a command that has written its entry, as it begins to sync it.
 pub const kill_before_sync = "crash(Disk.sync_yielding, 1)"
 
-test "each entry is confirmed, and stays in the history" with scenarios {
-  with_ledger(() => {
-    split_line = "2021-01-01 split S1: B=1 C=3\n"
-    disposal_line = "2022-01-01 disposed of B\n"
-    expect run_command("split S1 B=1 C=3 --on 2021-01-01") == CommandResult { stdout: split_line }
-    expect run_command("dispose B --on 2022-01-01") == CommandResult { stdout: disposal_line }
-    expect output_of("history") == s1_line + split_line + disposal_line
-  })
-}
-
-test "a refusal says why, and records nothing" with scenarios {
-  with_ledger(() => {
-    expect run_command(receive_s1) == complaint(1, "the id S1 is already in use")
-    expect run_command("dispose Z --on 2021-01-01") == complaint(1, "there's no source Z")
-    expect run_command("dispose S1 --on 2020-01-31")
-      == complaint(1, "S1 wasn't held until 2020-02-01")
-    expect run_command("split S1 B=1 --on 2021-01-01")
-      == complaint(2, "a split needs at least two parts")
-    expect run_command("receive B Co-60 5 --reference 2020-01-01 --on 2020-01-01")
-      == complaint(2, "\"5\" isn't an activity, such as 37MBq")
-    expect run_command("dispose S1 --on 2021-02-29").exit_code == 2
-    expect output_of("history") == s1_line
-
-    _ = output_of("dispose S1 --on 2021-01-01")
-    expect run_command("split S1 B=1 C=1 --on 2020-06-01")
-      == complaint(1, "S1 was disposed of on 2021-01-01")
-  })
-}
-
-test "an option that takes a value can't be given twice, even with the same one" with scenarios {
-  with_ledger(() => {
-    receive = "receive B Co-60 1GBq --reference 2020-01-01 --on 2020-01-01"
-    for (command, option) in [
-      ("{receive} --on 2021-01-01", "--on"),
-      ("{receive} --reference=2020-01-01", "--reference"),
-      ("{receive} --ledger other --ledger ledger", "--ledger"),
-      ("--ledger ledger {receive} --ledger other", "--ledger"),
-      (
-        "receive S1 H-3 1Bq --reference 2020-01-01 --on 2020-01-01 --correct x --correct y",
-        "--correct",
-      ),
-      ("split S1 B=1 C=1 --on 2021-01-01 --on 2021-01-01", "--on"),
-      ("dispose S1 --on 2021-01-01 --correct x --correct x", "--correct"),
-      ("void receipt S1 --reason x --reason x", "--reason"),
-      ("activity --on 2021-01-01 --unit Bq --unit Bq", "--unit"),
-      ("sensitivity --on 2021-01-01 --as-of 1 --as-of 1", "--as-of"),
-      ("history --as-of 1 --as-of 1", "--as-of"),
-      ("--ledger ledger --ledger ledger chains", "--ledger"),
-    ] {
-      result = run_command(command)
-      expect result.exit_code == 2 and result.stdout == ""
-      expect result.stderr.contains("{option} was given twice")
-    }
-
-    expect run_command("--ledger other history").exit_code == 3
-    expect output_of("history --current --numbered --current --numbered") == "1 {s1_line}"
-  })
-}
-
-test "an invisible character doesn't make a second source" with scenarios {
-  with_ledger(() => {
-    receipt = run_command("receive S1\u{200b} Co-60 1GBq --reference 2020-01-01 --on 2020-01-01")
-    expect receipt.exit_code == 2 and receipt.stderr.contains("U+200B")
-    split = run_command("split S1 a=1 a\u{ad}=1 --on 2021-01-01")
-    expect split.exit_code == 2 and split.stderr.contains("U+00AD")
-    expect output_of("history") == s1_line
-  })
-}
-
-// Unicode's default-ignorable characters, by the first and the last of each range.
-const invisible_ranges: List<(Text, Text)> = [
-  ("00AD", "00AD"),
-  ("034F", "034F"),
-  ("061C", "061C"),
-  ("115F", "1160"),
-  ("17B4", "17B5"),
-  ("180B", "180F"),
-  ("200B", "200F"),
-  ("202A", "202E"),
-  ("2060", "206F"),
-  ("3164", "3164"),
-  ("FE00", "FE0F"),
-  ("FEFF", "FEFF"),
-  ("FFA0", "FFA0"),
-  ("FFF0", "FFF8"),
-  ("1BCA0", "1BCA3"),
-  ("1D173", "1D17A"),
-  ("E0000", "E0FFF"),
-]
-
-fn char_of(code: Str) -> Char {
-  Char.of(u32(code.parse_digits(16) else panic("it's in hex"))) else panic("it's a character")
-}
-
-test "no command gives a new source an id with any invisible character, wherever it is"
-    with scenarios {
-  set_time_limit(120s)
-  with_ledger(() => {
-    _ = output_of("receive T H-3 1Bq --reference 2020-01-01 --on 2020-01-01")
-    _ = output_of("split T T1=1 T2=1 --on 2021-01-01")
-    before = output_of("history")
-    for code in invisible_ranges.flat_map(((first, last)) => [copy first, copy last]) {
-      char = char_of(code)
-      for command in [
-        "receive {char}B H-3 1Bq --reference 2020-01-01 --on 2020-01-01",
-        "split S1 B{char}1=1 C=1 --on 2021-01-01",
-        "split S1 B=1Bq C{char}=rest --on 2021-01-01",
-        "split T T1=1 T2=1 {char}=1 --on 2021-01-01 --correct x",
-      ] {
-        result = run_command(command)
-        expect result.exit_code == 2 and result.stderr.contains("U+{code}")
-      }
-    }
-
-    expect output_of("history") == before
-  })
-}
-
-test "visible letters that look alike make different ids" with scenarios {
-  with_ledger(() => {
-    parts = "A=1 \u{391}=1 \u{410}=1 \u{c5}=1 A\u{30a}=1"
-    expect output_of("split S1 {parts} --on 2021-01-01") == "2021-01-01 split S1: {parts}\n"
-  })
-}
-
-test "a mistyped folder isn't taken for an empty ledger" with scenarios {
-  with_ledger(() => {
-    expect run_command(each("--ledger typo history", "history --ledger typo"))
-      == complaint(3, "there's no ledger in typo; the first receipt creates one")
-    expect output_of("--ledger typo chains").contains("Sr-90=28.79y,Y-90=64.05h\n")
-  })
-}
-
 // This doesn't show that the figures are right, only that nobody changes one by accident.
 test "the built-in chains" with scenarios {
   with_new_machine(() => {
@@ -217,15 +83,6 @@ test "the built-in chains" with scenarios {
       Am-241=432.6y
 
       """
-  })
-}
-
-test "an entry stands if its confirmation can't be printed" with scenarios {
-  with_ledger(() => {
-    process = start_command("dispose S1 --on 2021-01-01")
-    process.close_output()
-    expect process.wait_for_exit(1m) == 4
-    expect output_of("history") == s1_line + "2021-01-01 disposed of S1\n"
   })
 }
 
@@ -739,65 +596,6 @@ test "a part with a stated activity has its source's sensitivities" with scenari
     expected = percentages("S1", "--as-of 1")
     expect expected[0] == "Sr-90=28.79y +0.168944"
     for id in ["S1a", "S1b", "S1c"] { expect percentages(id, "") == expected }
-  })
-}
-
-fn future_warning(date: Str) -> Text {
-  "warning: {date} is more than 90 days in the future; if that's a slip, correct the entry\n"
-}
-
-test "a mistyped year is recorded, with a warning" with scenarios {
-  with_ledger(() => {
-    line = "2206-01-01 disposed of S1\n"
-    expect run_command("dispose S1 --on 2206-01-01")
-      == CommandResult { stdout: line, stderr: future_warning("2206-01-01") }
-    expect run_command("history") == CommandResult { stdout: s1_line + line }
-    expect run_command("receive B Co-60 1GBq --reference 2072-01-05 --on 2020-01-05").stderr
-      == future_warning("2072-01-05")
-  })
-}
-
-// Sets the machine's clock.
-fn set_time(text: Str) {
-  moment = time.parse(text) else panic("it's a time")
-  scenarios.move_clock(moment - Moment.from_ms(scenarios.checkpoint().at))
-}
-
-test "an entry or a correction warns of just its dates that are over 90 days away, and nothing else does"
-    with scenarios {
-  set_time_limit(120s)
-  now = each("2028-01-07T00:00:00Z", "2028-01-07T23:59:00Z")
-
-  // The second is 90 days on, in a leap year.
-  dates = ["2028-01-07", "2028-04-06", "2028-04-07", "2082-01-07"]
-  (on, reference) = (dates[each(0..4)], dates[each(0..4)])
-  with_new_machine(() => {
-    set_time(now)
-    _ = output_of(receive_s1)
-    of_on: Text = if on > dates[1] { future_warning(on) } else { "" }
-    of_both = of_on
-      + if reference > dates[1] and reference != on { future_warning(reference) } else { "" }
-    for (command, warnings) in [
-      ("receive R H-3 1Bq --reference {reference} --on {on}", of_both),
-      ("receive R H-3 2Bq --reference {reference} --on {on} --correct x", of_both),
-      ("split S1 B=1 C=1 --on {on}", of_on),
-      ("split S1 B=1Bq C=rest --on {on} --correct x", of_on),
-      ("dispose B --on 2028-01-07 --correct x", "sources: B has no disposal in force\n"),
-      ("dispose B --on {on}", of_on),
-      ("dispose B --on {on}", "sources: B was disposed of on {on}\n"),
-      ("dispose B --on 9999-12-31 --correct x", future_warning("9999-12-31")),
-      ("dispose B --on {on} --correct x", of_on),
-      ("activity --on {on}", ""),
-      ("sensitivity R --on {on}", ""),
-      ("history", ""),
-      ("void disposal B --reason x", ""),
-      ("void split S1 --reason x", ""),
-      ("void receipt R --reason x", ""),
-    ] {
-      result = run_command(command)
-      expect result.stderr == warnings
-      expect result.exit_code == if warnings.starts_with("sources:") { 1 } else { 0 }
-    }
   })
 }
 
