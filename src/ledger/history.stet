@@ -244,6 +244,12 @@ fn History.void(edit self, reason: Reason, kind: Kind, id: Id) -> Line {
 fn History.amend(edit self, take line: Line, take in_force: List<Standing>) -> Line {
   proved require identical(followed(@in_force, @lines.size + 1, line), some(in_force))
 
+  claim succeeds == is_consistent(old @lines + [old line])
+  claim if fails { identical(self, old self) }
+  claim if succeeds {
+    identical(result, old line) and identical(@lines, old @lines + [result])
+  }
+
   @ledger = rebuild(in_force)
   @in_force = in_force
   @lines.push(line)
