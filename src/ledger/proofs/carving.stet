@@ -15,6 +15,7 @@ proof fn something_is_left(share: Share, total: Int, one: Int, taken: Int) {
 
   claim taken < total and one * taken < share.numerator.value()
 
+  // This is the bound on `one * total`, multiplied by what was taken.
   prove one * total * taken <= share.denominator.value() * taken
 }
 
